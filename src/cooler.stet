@@ -1,0 +1,139 @@
+// What fits in the cooler, and every stock that it can hold.
+
+import ./stock { Stock, play_week }
+
+// Far more than a market stall needs, and small enough that a product of two can't overflow.
+pub type Quantity = Int where 1 <= it <= 1_000_000
+pub type ShelfLife = Int where 1 <= it <= 52
+
+pub data Cooler {
+  wheels: Quantity,
+  wedges_per_wheel: Quantity,
+  shelf_life: ShelfLife,  // The number of weeks in which a wheel can be sold.
+}
+
+pub fn Cooler.capacity(self) -> Size { @wheels * @wedges_per_wheel }
+
+// A stock fits in the cooler, and since the oldest wedges sell first, only its oldest wheel is cut.
+pub spec fn Cooler.can_hold(self, stock: [Size]) -> Bool {
+  stock.size == @shelf_life - 1 and @can_begin_with(stock)
+}
+
+// The same, for just the youngest part of a stock.
+pub spec fn Cooler.can_begin_with(self, stock: [Size]) -> Bool {
+  stock.sum() <= @wheels * @wedges_per_wheel and every older in 0..stock.size {
+    every age in 0..older {
+      if stock[older] > 0 { stock[age] % @wedges_per_wheel == 0 }
+    }
+  }
+}
+
+pub spec fn Cooler.has_room(self, stock: [Size], order: Int) -> Bool {
+  order >= 0 and stock.sum() + order * @wedges_per_wheel <= @wheels * @wedges_per_wheel
+}
+
+// Returns the largest order that fits beside the stock. A cut wheel takes up a whole wheel's place.
+pub fn Cooler.room(self, stock: [Size]) -> Size {
+  require stock.sum() <= @capacity()
+  claim @has_room(stock, result) and not @has_room(stock, result + 1)
+
+  (@capacity() - stock.sum()) / @wedges_per_wheel
+}
+
+spec fn has_no_repeats(stocks: [Stock]) -> Bool {
+  every later in 0..stocks.size {
+    every at in 0..later { stocks[at] != stocks[later] }
+  }
+}
+
+// Whether the list has each way to fill the youngest ages exactly once, and nothing else.
+pub spec fn Cooler.is_listed_by(self, stocks: [Stock], ages: Int) -> Bool {
+  (every stock in stocks { stock.size == ages and @can_begin_with(stock) })
+    and (every stock: Stock {
+      if stock.size == ages and @can_begin_with(stock) { stocks.has(stock) }
+    })
+    and has_no_repeats(stocks)
+}
+
+// Lists each stock that a week can begin with, in increasing order, starting with the empty cooler.
+pub fn Cooler.every_stock(self) -> List<Stock> {
+  claim @is_listed_by(result, @shelf_life - 1)
+
+  var stocks: List<Stock> = [[]]
+  for ages in 0..@shelf_life - 1 {
+    invariant @is_listed_by(stocks, ages)
+
+    stocks = @with_older_wedges(stocks)
+  }
+
+  stocks
+}
+
+// Extends each stock by one more age, in every way that the cooler can hold.
+fn Cooler.with_older_wedges(self, stocks: [Stock]) -> List<Stock> {
+  proved require stocks.size > 0 and @is_listed_by(stocks, stocks[0].size)
+  claim @is_listed_by(result, stocks[0].size + 1)
+
+  spec ages = stocks[0].size
+  var extended = List<Stock>()
+  for at, younger in stocks {
+    invariant every stock in extended { stock.size == ages + 1 and @can_begin_with(stock) }
+    invariant every stock in extended { stocks[..at].has(stock[..ages]) }
+    invariant every stock: Stock {
+      if stock.size == ages + 1 and @can_begin_with(stock) and stocks[..at].has(stock[..ages]) {
+        extended.has(stock)
+      }
+    }
+
+    invariant has_no_repeats(extended)
+
+    extended.append(@extensions(younger))
+  }
+
+  prove every stock: Stock {
+    if stock.size == ages + 1 and @can_begin_with(stock) { stocks.has(stock[..ages]) }
+  } by {
+    younger_part_fits(self, stock)
+  }
+
+  extended
+}
+
+proof fn younger_part_fits(cooler: Cooler, stock: Stock) {
+  claim if stock.size > 0 and cooler.can_begin_with(stock) {
+    cooler.can_begin_with(stock[..stock.size - 1])
+  }
+}
+
+spec fn Cooler.is_extension(self, stock: [Size], younger: [Size]) -> Bool {
+  stock.size == younger.size + 1 and stock[..younger.size] == younger and @can_begin_with(stock)
+}
+
+fn Cooler.extensions(self, younger: Stock) -> List<Stock> {
+  proved require @can_begin_with(younger)
+  claim every stock in result { @is_extension(stock, younger) }
+  claim every stock: Stock {
+    if @is_extension(stock, younger) { result.has(stock) }
+  }
+
+  claim has_no_repeats(result)
+
+  is_uncut = younger.all(wedges => wedges % @wedges_per_wheel == 0)
+  most = if is_uncut { @capacity() - younger.sum() } else { 0 }
+  stocks: List<Stock> = List.filled_by(most + 1, wedges => younger + [wedges])
+  prove every stock: Stock {
+    if @is_extension(stock, younger) { stocks.has(stock) }
+  } by {
+    prove stock == younger + [stock[younger.size]]
+    prove stock[younger.size] <= most
+    prove stocks[stock[younger.size]] == stock
+  }
+
+  stocks
+}
+
+// Whatever is ordered and whatever sells, next week's stock is again one that `every_stock` lists.
+pub proof fn no_week_leaves_the_list(cooler: Cooler, stock: Stock, order: Size, wanted: Size) {
+  require cooler.can_hold(stock), cooler.has_room(stock, order)
+  claim cooler.can_hold(play_week(stock, order * cooler.wedges_per_wheel, wanted).left)
+}

@@ -1,0 +1,34 @@
+test "a cut wheel takes up a whole wheel's place" {
+  cooler = Cooler { wheels: 3, wedges_per_wheel: 8, shelf_life: 3 }
+  expect cooler.room([0, 0]) == 3
+  expect cooler.room([0, 1]) == 2
+  expect cooler.room([8, 0]) == 2
+  expect cooler.room([8, 1]) == 1
+  expect cooler.room([16, 8]) == 0
+}
+
+test "the stocks of a small cooler" {
+  expect Cooler { wheels: 2, wedges_per_wheel: 2, shelf_life: 3 }.every_stock()
+    == [[0, 0], [0, 1], [0, 2], [0, 3], [0, 4], [1, 0], [2, 0], [2, 1], [2, 2], [3, 0], [4, 0]]
+}
+
+test "cheese that keeps for one week has only the empty stock" {
+  expect Cooler { wheels: 5, wedges_per_wheel: 8, shelf_life: 1 }.every_stock() == [[]]
+}
+
+test "the list has just the stocks that some orders and sales lead to, in order" {
+  cooler = Cooler { wheels: each(1..=3), wedges_per_wheel: each(1..=4), shelf_life: each(1..=5) }
+  var reached: List<Stock> = [List.filled(cooler.shelf_life - 1, 0)], done = 0
+  while done < reached.size {
+    stock = copy reached[done]
+    for order in 0..=cooler.room(stock) {
+      for wanted in 0..=cooler.capacity() {
+        reached.push_unique(play_week(stock, order * cooler.wedges_per_wheel, wanted).left)
+      }
+    }
+
+    done += 1
+  }
+
+  expect cooler.every_stock() == reached.sorted()
+}
