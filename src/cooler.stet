@@ -40,6 +40,18 @@ pub fn Cooler.room(self, stock: [Size]) -> Size {
   (@capacity() - stock.sum()) / @wedges_per_wheel
 }
 
+// Counts the states without listing them, or returns none if the count is too large to work out.
+// A state is a stock just after its delivery, since the solver has to weigh each of those.
+pub fn Cooler.state_count(self) -> Int? {
+  // The ways to spread up to `wheels` wheels over the ages: wheels + shelf_life choose shelf_life.
+  var spreads = 1
+  for ages in 1..=@shelf_life { spreads = (try spreads.checked_mul(@wheels + ages)) / ages }
+
+  // Unless all of the wheels are fresh, the oldest may have any number of its wedges left.
+  all_fresh = @wheels + 1
+  all_fresh.checked_add(try (spreads - all_fresh).checked_mul(@wedges_per_wheel))
+}
+
 spec fn has_no_repeats(stocks: [Stock]) -> Bool {
   every later in 0..stocks.size {
     every at in 0..later { stocks[at] != stocks[later] }

@@ -32,3 +32,19 @@ test "the list has just the stocks that some orders and sales lead to, in order"
 
   expect cooler.every_stock() == reached.sorted()
 }
+
+test "the count of states is the number of stocks and orders that fit together" {
+  cooler = Cooler { wheels: each(1..=6), wedges_per_wheel: each(1, 2, 7), shelf_life: each(1..=6) }
+  expect cooler.state_count() == cooler.every_stock().sum(stock => cooler.room(stock) + 1)
+}
+
+test "a count is only missing if it's far beyond solving" {
+  expect Cooler { wheels: 10, wedges_per_wheel: 1, shelf_life: 52 }.state_count() == 107_518_933_731
+  expect Cooler { wheels: 1_000_000, wedges_per_wheel: 1, shelf_life: 52 }.state_count() is none
+  expect Cooler { wheels: 1_000_000, wedges_per_wheel: 1_000_000, shelf_life: 3 }.state_count()
+    is none
+}
+
+test "any cooler has at least a state for each order" (cooler: Cooler) {
+  if cooler.state_count() is some(count) { expect count > cooler.wheels }
+}
