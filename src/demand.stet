@@ -1,6 +1,6 @@
 // The odds of each level of weekly demand, written as in 4:25,8:50,12:25.
 
-type Hundredths = Decimal(2)
+pub type Hundredths = Decimal(2)
 pub type Percent = Hundredths where 0 <= it <= 100
 pub type Wanted = Int where 0 <= it <= 1_000_000
 

@@ -1,0 +1,50 @@
+// What the seller enters, what she can do each week, and what she can expect from it.
+
+import ./cooler { Cooler }
+import ./demand { Demand }
+import ./stock { Week, play_week }
+
+pub type Cents = Decimal(2)
+pub type Money = Cents where 0 <= it <= 1_000_000_000
+
+pub fn to_float(amount: Money) -> F64 { F64(amount.units) / 100.0 }
+
+// A price for a wedge, and the demand in a week at that price.
+pub data Offer { price: Money, demand: Demand }
+
+pub data Problem { cooler: Cooler, wheel_cost: Money, full: Offer, reduced: Offer }
+
+pub type Pricing = full | reduced
+
+// One week's decision: how many wheels to order, and the price of every wedge.
+pub data Action { order: Size, pricing: Pricing }
+
+pub fn Problem.offer(self, pricing: Pricing) -> read Offer {
+  match pricing {
+    :full => @full
+    :reduced => @reduced
+  }
+}
+
+pub fn Problem.play(self, stock: [Size], order: Size, wanted: Size) -> Week {
+  play_week(stock, order * @cooler.wedges_per_wheel, wanted)
+}
+
+// The averages for a week. `sold` and `wasted` count wedges, and `sellout` is the chance that
+// somebody wants a wedge when there's none left.
+pub data Forecast { profit: F64 = 0.0, sold: F64 = 0.0, wasted: F64 = 0.0, sellout: F64 = 0.0 }
+
+pub fn Problem.forecast(self, stock: [Size], action: Action) -> Forecast {
+  offer = @offer(action.pricing)
+  var forecast = Forecast {}
+  for level in offer.demand.levels {
+    week = @play(stock, action.order, level.wedges)
+    forecast.sold += level.chance() * F64(week.sold)
+    forecast.wasted += level.chance() * F64(week.expired)
+    if week.sold < level.wedges { forecast.sellout += level.chance() }
+  }
+
+  forecast.profit =
+    forecast.sold * to_float(offer.price) - F64(action.order) * to_float(@wheel_cost)
+  forecast
+}
