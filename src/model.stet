@@ -64,6 +64,9 @@ fn tabulate(problem: Problem, numbers: Map<Stock, u32>, pricing: Pricing) -> Mov
   moves
 }
 
+// Returns the largest order that fits.
+pub fn Model.room(self, stock: Size) -> Size { @problem.cooler.room(@stocks[stock]) }
+
 fn Model.moves(self, pricing: Pricing) -> read Moves {
   match pricing {
     :full => @full

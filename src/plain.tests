@@ -1,0 +1,102 @@
+// A slow model of the stall, written from the spec. It follows each wedge by itself, and plans by
+// looking thousands of weeks ahead. It calls none of the code that it checks.
+
+import ./problem { Action, Pricing, Problem }
+import ./stock { Stock }
+
+// One way that a week can go.
+pub data Outcome { chance: F64, profit: F64, sold: Int, wasted: Int, missed: Int, next: Size }
+
+data Choice { action: Action, outcomes: List<Outcome> }
+
+// Each cooler that can follow from an empty one, as the age of each of its wedges, oldest first.
+pub type Stall { shelf_life: Int, coolers: List<List<Int>>, choices: List<List<Choice>> }
+
+pub fn Stall.new(problem: Problem) -> Stall {
+  var stall = Stall { shelf_life: problem.cooler.shelf_life, coolers: [[]], choices: [] }
+  while stall.choices.size < stall.coolers.size {
+    ages = copy stall.coolers[stall.choices.size]
+    places_used = Set.of(ages).keys().sum(age => {
+      ages.count(each => each == age).ceil_div(problem.cooler.wedges_per_wheel)
+    })
+
+    var choices = List<Choice>()
+    for order in 0..=problem.cooler.wheels - places_used {
+      for pricing in Pricing.all {
+        action = Action { order, pricing }
+        choices.push(Choice { action, outcomes: stall.outcomes(problem, ages, action) })
+      }
+    }
+
+    stall.choices.push(choices)
+  }
+
+  stall
+}
+
+fn Stall.outcomes(edit self, problem: Problem, ages: [Int], action: Action) -> List<Outcome> {
+  offer = if action.pricing is :full { problem.full } else { problem.reduced }
+  var outcomes = List<Outcome>()
+  for level in offer.demand.levels {
+    var shelf = copy ages, sold = 0
+    shelf.grow_by(action.order * problem.cooler.wedges_per_wheel, 0)
+    while sold < level.wedges and not shelf.is_empty() {
+      _ = shelf.remove(0)
+      sold += 1
+    }
+
+    kept = shelf.map(age => age + 1).filter(age => age < @shelf_life)
+    @coolers.push_unique(kept)
+    outcomes.push(Outcome {
+      chance: F64(level.percent.units) / 1e4,
+      profit: F64(sold * offer.price.units - action.order * problem.wheel_cost.units) / 100.0,
+      sold,
+      wasted: shelf.size - kept.size,
+      missed: level.wedges - sold,
+      next: @coolers.find(kept) else panic("it was just added"),
+    })
+  }
+
+  outcomes
+}
+
+pub fn Stall.stocks(self) -> List<Stock> {
+  @coolers.map(ages => List.filled_by(@shelf_life - 1, at => ages.count(age => age == at + 1)))
+}
+
+// Returns the highest weekly average of a measure that the allowed actions can earn, starting with
+// an empty cooler. If each stock allows one action, that's the average from following them.
+pub fn Stall.best_average(
+  self,
+  is_allowed: fn(Stock, Action) -> Bool,
+  measure: fn(Action, Outcome) -> F64,
+) -> F64 {
+  stocks = @stocks()
+  allowed = List.filled_by(stocks.size, at => {
+    @choices[at].filter(choice => is_allowed(stocks[at], choice.action))
+  })
+
+  // The first weeks are left out, and the rest are a whole number of any short cycle.
+  warm_up = 1000
+  span = 2520
+  var totals = List.filled(stocks.size, 0.0), after_warm_up = 0.0
+  for week in 1..=warm_up + span {
+    totals = allowed.map(choices => {
+      var best = -F64.infinity()
+      for choice in choices {
+        var total = 0.0
+        for outcome in choice.outcomes {
+          total += outcome.chance * (measure(choice.action, outcome) + totals[outcome.next])
+        }
+
+        best = max(best, total)
+      }
+
+      best
+    })
+
+    if week == warm_up { after_warm_up = totals[0] }
+  }
+
+  (totals[0] - after_warm_up) / F64(span)
+}

@@ -1,0 +1,68 @@
+import ./cooler { Cooler }
+import ./plain { Stall }
+import ./problem { Problem }
+import ./samples { Small, brie, is_near, offer }
+import ./stock { Stock }
+
+fn actions_for(problem: Problem) -> Map<Stock, Action> {
+  model = Model.new(problem) catch _ { panic("a test's problem is small") }
+  actions = solve(model).actions
+  Map.of_pairs(List.filled_by(actions.size, at => (model.stocks[at], actions[at])))
+}
+
+fn at_full_price(order: Size) -> Action { Action { order, pricing: :full } }
+
+test "with a one-week shelf life, a wheel is bought if it's likely enough to sell" {
+  // A second wheel costs 28, and earns 56 in the weeks when it sells.
+  cooler = Cooler { wheels: 3, wedges_per_wheel: 8, shelf_life: 1 }
+  problem = Problem { ..brie(), cooler, reduced: offer(1, "24:100") }
+  expect actions_for(Problem { ..problem, full: offer(7, "8:49,16:51") }).get([])
+    == at_full_price(2)
+  expect actions_for(Problem { ..problem, full: offer(7, "8:51,16:49") }).get([])
+    == at_full_price(1)
+
+  // In a tie, she orders less.
+  expect actions_for(Problem { ..problem, full: offer(7, "8:50,16:50") }).get([])
+    == at_full_price(1)
+}
+
+test "a plan that repeats every other week settles" {
+  actions = actions_for(Problem { ..brie(), full: offer(7, "4:100"), reduced: offer(1, "8:100") })
+  expect actions.get([0]) == at_full_price(1)
+  expect actions.get([4]) == at_full_price(0)
+}
+
+test "a glut in its last week is marked down" {
+  expect actions_for(brie()).get([20]) == Action { order: 0, pricing: :reduced }
+}
+
+test "cheese that costs more than it sells for is never ordered" {
+  expect actions_for(Problem { ..brie(), wheel_cost: 57 }).all((_, action) => action.order == 0)
+}
+
+test "when nothing costs or earns anything, nothing is ordered or marked down" {
+  problem = Problem { ..brie(), wheel_cost: 0, full: offer(0, "4:100"), reduced: offer(0, "8:100") }
+  expect actions_for(problem).all((_, action) => action == at_full_price(0))
+}
+
+test "the actions don't depend on the currency" {
+  costly = Problem {
+    ..brie(),
+    wheel_cost: 840_000_000,
+    full: offer(210_000_000, "4:25,9:50,14:25"),
+    reduced: offer(150_000_000, "10:25,15:50,20:25"),
+  }
+
+  expect actions_for(costly) == actions_for(brie())
+}
+
+test "no plan earns more than the policy" (small: Small) {
+  stall = Stall.new(small.problem())
+  actions = actions_for(small.problem())
+  best = stall.best_average((_, _) => true, (_, week) => week.profit)
+  earned =
+    stall.best_average((stock, action) => actions.get(stock) == action, (_, week) => week.profit)
+
+  // The solver allows one tolerance for settling, and another for ties.
+  expect is_near(earned, best, within: 0.0002)
+}
