@@ -1,0 +1,77 @@
+// What a seller can expect in the long run, if she starts with an empty cooler and follows a
+// policy.
+
+import ./model { Model }
+import ./problem { Action, Forecast }
+
+// The shares have settled when a round changes them by less than this in all.
+const settled_change = 1e-11
+
+// Round demand levels can leave the averages drifting for millions of years, waiting for a freak
+// run of bad weeks. Such a policy is judged by this many years, after as many to warm up.
+pub const years_averaged = 1000
+
+pub data Outlook {
+  week: Forecast = Forecast {},  // The average week.
+  wheels: F64 = 0.0,             // Wheels ordered per week.
+  markdown: F64 = 0.0,           // The share of weeks at the reduced price.
+  is_settled: Bool,              // If not, these are the averages over `years_averaged`.
+}
+
+pub fn long_run(model: Model, actions: [Action]) -> Outlook {
+  (shares, is_settled) = shares_of_weeks(model, actions)
+  var outlook = Outlook { is_settled }
+  for stock, share in shares {
+    action = actions[stock]
+    week = model.problem.forecast(model.stocks[stock], action)
+    outlook.week.profit += share * week.profit
+    outlook.week.sold += share * week.sold
+    outlook.week.wasted += share * week.wasted
+    outlook.week.sellout += share * week.sellout
+    outlook.wheels += share * F64(action.order)
+    if action.pricing is :reduced { outlook.markdown += share }
+  }
+
+  outlook
+}
+
+// Returns the share of weeks that begin with each stock, and whether those shares settled.
+fn shares_of_weeks(model: Model, actions: [Action]) -> (List<F64>, Bool) {
+  reached = reached_stocks(model, actions)
+  var shares = List.filled(model.stocks.size, 0.0), week_later = copy shares, averages = copy shares
+  shares[0] = 1.0
+
+  // As in the solver, each round takes half a step, so that a cycle doesn't swing forever.
+  rounds = years_averaged * 52 * 2
+  for round in 0..2 * rounds {
+    for stock in reached {
+      model.each_outcome(stock, actions[stock], (next, chance) => {
+        week_later[next] += shares[stock] * chance
+      })
+    }
+
+    var change = 0.0
+    for stock in reached {
+      step = (replace(edit week_later[stock], 0.0) - shares[stock]) / 2.0
+      shares[stock] += step
+      change += step.abs()
+      if round >= rounds { averages[stock] += shares[stock] / F64(rounds) }
+    }
+
+    if change < settled_change { return (shares, true) }
+  }
+
+  (averages, false)
+}
+
+// A good policy only ever leads to a small part of the stocks that the cooler can hold.
+fn reached_stocks(model: Model, actions: [Action]) -> List<Size> {
+  var reached = Set<Size>(), waiting: List<Size> = [0]
+  while waiting.pop() is some(stock) {
+    if reached.has(stock) { continue }
+    reached.add(stock)
+    model.each_outcome(stock, actions[stock], (next, _) => waiting.push(next))
+  }
+
+  reached.keys()
+}
