@@ -19,14 +19,10 @@ pub fn solve(model: Model) -> Policy {
   Policy { actions, rounds }
 }
 
-// Profits this close count as the same. It's a hundredth of a cent, unless the sums are so large
-// that a float's rounding could be more than that.
+// Weekly profits this close count as the same. The rounds that it takes to tell two nearly equal
+// plans apart grow with the ratio of the prices to this, so it can't be a fixed sum of money.
 fn tolerance(model: Model) -> F64 {
-  problem = model.problem
-  price = to_float(max(problem.full.price, problem.reduced.price))
-  largest_sum = F64(problem.cooler.capacity()) * price
-    + F64(problem.cooler.wheels) * to_float(problem.wheel_cost)
-  max(0.0001, largest_sum * 1e-11)
+  to_float(max(model.problem.full.price, model.problem.reduced.price)) / 10_000.0
 }
 
 // Returns how much more each stock is worth than an empty cooler, and the number of rounds.

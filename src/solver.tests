@@ -1,6 +1,6 @@
 import ./cooler { Cooler }
 import ./plain { Stall }
-import ./problem { Problem }
+import ./problem { Cents, Problem }
 import ./samples { Small, brie, is_near, offer }
 import ./stock { Stock }
 
@@ -56,6 +56,21 @@ test "the actions don't depend on the currency" {
   expect actions_for(costly) == actions_for(brie())
 }
 
+test "nearly equal plans settle as quickly in a currency with large numbers" {
+  cooler = Cooler { wheels: 6, wedges_per_wheel: 10, shelf_life: 5 }
+  (full_odds, reduced_odds) = ("10:10,20:20,30:40,40:20,50:10", "14:100")
+  for unit in [Cents.units(1), Cents.units(1000)] {
+    problem = Problem {
+      cooler,
+      wheel_cost: unit * 2800,
+      full: offer(unit * 700, full_odds),
+      reduced: offer(unit * 420, reduced_odds),
+    }
+
+    expect solve(Model.new(problem)).rounds < 20_000
+  }
+}
+
 test "no plan earns more than the policy" (small: Small) {
   stall = Stall.new(small.problem())
   actions = actions_for(small.problem())
@@ -63,6 +78,6 @@ test "no plan earns more than the policy" (small: Small) {
   earned =
     stall.best_average((stock, action) => actions.get(stock) == action, (_, week) => week.profit)
 
-  // The solver allows one tolerance for settling, and another for ties.
-  expect is_near(earned, best, within: 0.0002)
+  // The solver allows a ten-thousandth of the price for settling, and as much again for ties.
+  expect is_near(earned, best, within: 2.0 * 5.0 / 10_000.0)
 }
