@@ -64,6 +64,11 @@ pub fn Stall.stocks(self) -> List<Stock> {
   @coolers.map(ages => List.filled_by(@shelf_life - 1, at => ages.count(age => age == at + 1)))
 }
 
+// Returns none if the order doesn't fit.
+pub fn Stall.outcomes_of(self, stock: Size, action: Action) -> List<Outcome>? {
+  @choices[stock].first_where(choice => choice.action == action)?.outcomes
+}
+
 // Returns the highest weekly average of a measure that the allowed actions can earn, starting with
 // an empty cooler. If each stock allows one action, that's the average from following them.
 pub fn Stall.best_average(

@@ -1,0 +1,97 @@
+// The lookup card, as text.
+
+import unicode
+import ./model { Model }
+import ./outlook { Outlook, years_averaged }
+import ./problem { Action, Problem }
+import ./solver { Policy }
+
+pub fn text(model: Model, policy: Policy, outlook: Outlook) -> Text {
+  [
+    instructions(model.problem),
+    lookup_table(model, policy.actions),
+    legend,
+    summary(outlook),
+    footer(model, policy, outlook),
+  ].join("\n")
+}
+
+fn instructions(problem: Problem) -> Text {
+  cooler = problem.cooler
+  wheels = cooler.wheels.with_noun("wheel", "wheels")
+  wedges = cooler.wedges_per_wheel.with_noun("wedge", "wedges")
+  weeks = cooler.shelf_life.with_noun("week", "weeks")
+  """
+    Cheese card: room for {wheels} of {wedges}, at {problem.wheel_cost} a wheel
+
+    Each week, throw out what you've had for {weeks}, and find the wedges
+    that are left below. Order that many wheels, and sell the oldest first.
+
+    """
+}
+
+fn lookup_table(model: Model, actions: [Action]) -> Text {
+  var header = List.filled_by(model.problem.cooler.shelf_life - 1, at => "{at + 1} wk old")
+  header.extend(["Order", "Price", "Waste", "Sellout"])
+
+  var rows: List<List<Text>> = [header]
+  for at, stock in model.stocks {
+    action = actions[at]
+    week = model.problem.forecast(stock, action)
+    var row = stock.map(wedges => "{wedges}")
+    row.extend([
+      "{action.order}",
+      price_cell(model.problem, action),
+      week.wasted.to_fixed(1),
+      "{percent(week.sellout)}%",
+    ])
+    rows.push(row)
+  }
+
+  unicode.format_table(rows, List.filled(header.size, unicode.Align.right))
+}
+
+fn price_cell(problem: Problem, action: Action) -> Text {
+  match action.pricing {
+    :full => "{problem.full.price}"
+    :reduced => "markdown {problem.reduced.price}"
+  }
+}
+
+const legend: Text = """
+  Waste is the wedges you can expect to throw out at the end of that week.
+  Sellout is the chance that somebody wants a wedge and you have none.
+
+  """
+
+fn summary(outlook: Outlook) -> Text {
+  rows: List<List<Text>> = [
+    ["  Profit", outlook.week.profit.to_fixed(2), "a week"],
+    ["  Ordered", outlook.wheels.to_fixed(2), "wheels a week"],
+    ["  Sold", outlook.week.sold.to_fixed(2), "wedges a week"],
+    ["  Waste", outlook.week.wasted.to_fixed(2), "wedges a week"],
+    ["  Sellouts", "{percent(outlook.week.sellout)}%", "of weeks"],
+    ["  Markdowns", "{percent(outlook.markdown)}%", "of weeks"],
+  ]
+
+  "In the long run, starting with an empty cooler:\n" + unicode.format_table(rows, [:left, :right])
+}
+
+fn footer(model: Model, policy: Policy, outlook: Outlook) -> Text {
+  var lines = ""
+  if policy.actions[0].order == 0 {
+    lines.add("At these prices and odds, it doesn't pay to start stocking this cheese.\n")
+  }
+
+  if not outlook.is_settled {
+    lines.add(
+      "These averages still drift slowly, so they're taken over {years_averaged.with_commas()} years.\n"
+    )
+  }
+
+  stocks = model.stocks.size.with_noun("stock", "stocks")
+  lines
+    + "The card covers {stocks}. Profit settled after {policy.rounds.with_noun("round", "rounds")}.\n"
+}
+
+fn percent(chance: F64) -> Text { (chance * 100.0).to_fixed(1) }

@@ -1,0 +1,83 @@
+// These tests run the real main on a simulated machine.
+import server/scenarios { CommandResult, run_command }
+
+// Later options replace earlier ones, so a test can add to this.
+const tiny: Text = "--wheel-cost 6 --wedges-per-wheel 2 --shelf-life 2 --cooler 2"
+  + " --price 10 --demand 0:50,2:50 --markdown-price 4 --markdown-demand 4:100"
+
+fn with_tool(scene: fn()) { scenarios.run(main, autostart: false, scene) }
+
+fn usage_error(message: Str) -> CommandResult {
+  CommandResult { exit_code: 2, stderr: "cheese-card: {message} (see --help)\n" }
+}
+
+// By hand: a wheel sells in its first week or else waits for a second, so a third of the weeks
+// begin with 2 wedges, and the rest with none. That earns 10 - 6 * 2/3 a week.
+test "a whole card" with scenarios {
+  expected = """
+    Cheese card: room for 2 wheels of 2 wedges, at 6.00 a wheel
+
+    Each week, throw out what you've had for 2 weeks, and find the wedges
+    that are left below. Order that many wheels, and sell the oldest first.
+
+    1 wk old  Order          Price  Waste  Sellout
+           0      1          10.00    0.0     0.0%
+           1      1          10.00    0.5     0.0%
+           2      0          10.00    1.0     0.0%
+           3      0  markdown 4.00    0.0   100.0%
+           4      0  markdown 4.00    0.0     0.0%
+
+    Waste is the wedges you can expect to throw out at the end of that week.
+    Sellout is the chance that somebody wants a wedge and you have none.
+
+    In the long run, starting with an empty cooler:
+      Profit     6.00  a week
+      Ordered    0.67  wheels a week
+      Sold       1.00  wedges a week
+      Waste      0.33  wedges a week
+      Sellouts   0.0%  of weeks
+      Markdowns  0.0%  of weeks
+
+    The card covers 5 stocks. Profit settled after 24 rounds.
+
+    """
+  with_tool(() => {
+    expect run_command(tiny) == CommandResult { stdout: expected }
+  })
+}
+
+test "the card says so if the cheese doesn't pay" with scenarios {
+  with_tool(() => {
+    expect run_command("{tiny} --wheel-cost 21").stdout.contains("it doesn't pay to start stocking")
+  })
+}
+
+test "too many states are refused, with no card" with scenarios {
+  advice = "Try a smaller --cooler, a shorter --shelf-life or fewer --wedges-per-wheel.\n"
+  with_tool(() => {
+    expect run_command("{tiny} --cooler 500") == CommandResult {
+      exit_code: 1,
+      stderr: "cheese-card: too many stock states (251,001, and the limit is 250,000).\n{advice}",
+    }
+
+    expect run_command("{tiny} --cooler 1000000 --shelf-life 52") == CommandResult {
+      exit_code: 1,
+      stderr: "cheese-card: too many stock states (too many to count, and the limit is 250,000).\n{advice}",
+    }
+  })
+}
+
+test "a mistake in the options is named" with scenarios {
+  with_tool(() => {
+    expect run_command("") == usage_error("--wheel-cost is needed")
+    expect run_command("{tiny} --cooler 0") == usage_error("--cooler must be 1 to 1000000")
+    expect run_command("{tiny} --shelf-life 0") == usage_error("--shelf-life must be 1 to 52")
+    expect run_command("{tiny} --price -1") == usage_error("--price must be 0 to 1000000000")
+    expect run_command("{tiny} --price 9.999")
+      == usage_error("--price has to be a number with at most 2 decimal places")
+    expect run_command("{tiny} --markdown-price 10")
+      == usage_error("--markdown-price has to be below --price")
+    expect run_command("{tiny} --demand 1:50,2:40")
+      == usage_error("--demand must list WEDGES:PERCENT, adding up to 100, as in 4:25,8:50,12:25")
+  })
+}
