@@ -1,15 +1,17 @@
 // The lookup card, as text.
 
 import unicode
+import ./lines { Line }
 import ./model { Model }
 import ./outlook { Outlook, years_averaged }
 import ./problem { Action, Problem }
 import ./solver { Policy }
+import ./stock { Stock }
 
-pub fn text(model: Model, policy: Policy, outlook: Outlook) -> Text {
+pub fn text(model: Model, policy: Policy, lines: [Line], outlook: Outlook) -> Text {
   [
     instructions(model.problem),
-    lookup_table(model, policy.actions),
+    lookup_table(model, policy.actions, lines),
     legend,
     summary(outlook),
     footer(model, policy, outlook),
@@ -30,25 +32,42 @@ fn instructions(problem: Problem) -> Text {
     """
 }
 
-fn lookup_table(model: Model, actions: [Action]) -> Text {
+fn lookup_table(model: Model, actions: [Action], lines: [Line]) -> Text {
   var header = List.filled_by(model.problem.cooler.shelf_life - 1, at => "{at + 1} wk old")
   header.extend(["Order", "Price", "Waste", "Sellout"])
 
   var rows: List<List<Text>> = [header]
-  for at, stock in model.stocks {
-    action = actions[at]
-    week = model.problem.forecast(stock, action)
-    var row = stock.map(wedges => "{wedges}")
-    row.extend([
-      "{action.order}",
-      price_cell(model.problem, action),
-      week.wasted.to_fixed(1),
-      "{percent(week.sellout)}%",
-    ])
-    rows.push(row)
+  for line in lines {
+    rows.push(cells(model.problem, model.stocks[line.first..line.end], actions[line.first]))
   }
 
   unicode.format_table(rows, List.filled(header.size, unicode.Align.right))
+}
+
+fn cells(problem: Problem, stocks: [Stock], action: Action) -> List<Text> {
+  weeks = stocks.map(stock => problem.forecast(stock, action))
+  (least, most) = (stocks[0], stocks[stocks.size - 1])
+  counts = List.filled_by(least.size, age => range("{least[age]}", "{most[age]}"))
+  counts + [
+    "{action.order}",
+    price_cell(problem, action),
+    spread(weeks.map(week => week.wasted)),
+    spread(weeks.map(week => week.sellout * 100.0)) + "%",
+  ]
+}
+
+fn range(low: Str, high: Str) -> Text {
+  if low == high { low } else { "{low}-{high}" }
+}
+
+fn spread(values: [F64]) -> Text {
+  var low = values[0], high = values[0]
+  for value in values {
+    low = min(low, value)
+    high = max(high, value)
+  }
+
+  range(low.to_fixed(1), high.to_fixed(1))
 }
 
 fn price_cell(problem: Problem, action: Action) -> Text {
@@ -78,19 +97,19 @@ fn summary(outlook: Outlook) -> Text {
 }
 
 fn footer(model: Model, policy: Policy, outlook: Outlook) -> Text {
-  var lines = ""
+  var notes = ""
   if policy.actions[0].order == 0 {
-    lines.add("At these prices and odds, it doesn't pay to start stocking this cheese.\n")
+    notes.add("At these prices and odds, it doesn't pay to start stocking this cheese.\n")
   }
 
   if not outlook.is_settled {
-    lines.add(
+    notes.add(
       "These averages still drift slowly, so they're taken over {years_averaged.with_commas()} years.\n"
     )
   }
 
   stocks = model.stocks.size.with_noun("stock", "stocks")
-  lines
+  notes
     + "The card covers {stocks}. Profit settled after {policy.rounds.with_noun("round", "rounds")}.\n"
 }
 

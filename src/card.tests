@@ -1,29 +1,40 @@
 // These tests read the printed card as a seller would, and follow it in the plain model.
 
+import ./lines
 import ./outlook
 import ./plain { Stall }
 import ./samples { Small, is_near }
 import ./solver
 import ./stock { Stock }
 
-fn card_for(problem: Problem) -> Text {
+fn card_for(problem: Problem, is_merged: Bool) -> Text {
   model = Model.new(problem) catch _ { panic("a test's problem is small") }
   policy = solver.solve(model)
-  text(model, policy, outlook.long_run(model, policy.actions))
+  shown = if is_merged {
+    lines.merged(model.stocks, policy.actions)
+  } else {
+    lines.one_for_each(model.stocks)
+  }
+
+  text(model, policy, shown, outlook.long_run(model, policy.actions))
 }
 
 fn number(cell: Str) -> F64 {
   cell.trim_suffix("%").to_float() else panic("a cell is a number")
 }
 
-fn covers(cell: Str, value: F64, within: F64 = 0.0) -> Bool { is_near(number(cell), value, within) }
+// A cell is a number or a range, such as 3-9.
+fn covers(cell: Str, value: F64, within: F64 = 0.0) -> Bool {
+  (low, high) = cell.cut('-')
+  number(low) - within <= value <= number(high else low) + within
+}
 
 data Advice { action: Action, waste: Text, sellout: Text }
 
 // Returns what each line that matches the stock says.
 fn look_up(card: Str, stock: Stock) -> List<Advice> {
-  lines = card.split_text("\n\n").get(2) else panic("the table is the third paragraph")
-  lines.lines()[1..].filter_map(line => {
+  rows = card.split_text("\n\n").get(2) else panic("the table is the third paragraph")
+  rows.lines()[1..].filter_map(line => {
     cells = line.words().list()
     for age, wedges in stock {
       if not covers(cells[age], F64(wedges)) { return none }
@@ -45,8 +56,9 @@ fn long_run_figure(card: Str, label: Str) -> F64 {
 
 test "each stock that can come up has one line, with an order that fits and that week's odds" (
   small: Small,
+  is_merged: Bool,
 ) {
-  card = card_for(small.problem())
+  card = card_for(small.problem(), is_merged)
   stall = Stall.new(small.problem())
   for at, stock in stall.stocks() {
     found = look_up(card, stock)
@@ -63,8 +75,11 @@ test "each stock that can come up has one line, with an order that fits and that
   }
 }
 
-test "following the card earns the best profit, with the averages that it prints" (small: Small) {
-  card = card_for(small.problem())
+test "following the card earns the best profit, with the averages that it prints" (
+  small: Small,
+  is_merged: Bool,
+) {
+  card = card_for(small.problem(), is_merged)
   stall = Stall.new(small.problem())
   profit = stall.best_average((_, _) => true, (_, week) => week.profit)
   expect is_near(long_run_figure(card, "Profit"), profit, within: 0.006)

@@ -5,6 +5,7 @@ import io
 import ./card
 import ./cooler { Cooler, Quantity, ShelfLife }
 import ./demand { Demand }
+import ./lines
 import ./model { Model, TooManyStates, max_states }
 import ./outlook
 import ./problem { Money, Offer, Problem }
@@ -20,6 +21,7 @@ data Options {
   demand: Demand,              // wedges wanted in a week, with percent odds, as in 4:25,8:50,12:25
   markdown_price: Money,       // the reduced price of a wedge
   markdown_demand: Demand,     // the same odds, for a week at the reduced price
+  every_stock: Bool,           // give each stock its own line, in place of ranges
 } where markdown_price < price, "--markdown-price has to be below --price"
 
 Options is cli.Cli {
@@ -59,7 +61,13 @@ fn main() -> u8 {
   options = cli.read<Options>("cheese-card") catch e { return cli.report(e) }
   model = Model.new(options.problem()) catch e { return refuse(e) }
   policy = solver.solve(model)
-  text = card.text(model, policy, outlook.long_run(model, policy.actions))
+  shown = if options.every_stock {
+    lines.one_for_each(model.stocks)
+  } else {
+    lines.merged(model.stocks, policy.actions)
+  }
+
+  text = card.text(model, policy, shown, outlook.long_run(model, policy.actions))
   io.write_stdout(text) catch e {
     return io.report(3, "cheese-card: the card is incomplete: {e}")
   }

@@ -13,7 +13,7 @@ fn usage_error(message: Str) -> CommandResult {
 
 // By hand: a wheel sells in its first week or else waits for a second, so a third of the weeks
 // begin with 2 wedges, and the rest with none. That earns 10 - 6 * 2/3 a week.
-test "a whole card" with scenarios {
+test "a whole card, with a line for every stock" with scenarios {
   expected = """
     Cheese card: room for 2 wheels of 2 wedges, at 6.00 a wheel
 
@@ -42,7 +42,19 @@ test "a whole card" with scenarios {
 
     """
   with_tool(() => {
-    expect run_command(tiny) == CommandResult { stdout: expected }
+    expect run_command("{tiny} --every-stock") == CommandResult { stdout: expected }
+  })
+}
+
+test "stocks with the same action share a line" with scenarios {
+  expected = """
+    1 wk old  Order          Price    Waste     Sellout
+         0-1      1          10.00  0.0-0.5        0.0%
+           2      0          10.00      1.0        0.0%
+         3-4      0  markdown 4.00      0.0  0.0-100.0%
+    """
+  with_tool(() => {
+    expect run_command(tiny).stdout.contains("\n\n{expected}\n\n")
   })
 }
 
