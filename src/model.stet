@@ -13,11 +13,14 @@ pub data TooManyStates { count: Int? }
 pub type Model {
   pub readonly problem: Problem,
   pub readonly stocks: List<Stock>,
-  first_states: List<Size>,  // For each stock, the state in which nothing is ordered.
+  pub readonly rooms: List<Size>,  // For each stock, the largest order that fits.
+  first_states: List<Size>,        // For each stock, the state in which nothing is ordered.
   full: Moves,
   reduced: Moves,
 }
   claim @problem.cooler.is_listed_by(@stocks, @problem.cooler.shelf_life - 1)
+  claim @rooms.size == @stocks.size
+    and every at, stock in @stocks { @problem.cooler.has_room(stock, @rooms[at]) }
 
 // What a week at one of the two prices does to each state.
 type Moves {
@@ -36,16 +39,17 @@ pub fn Model.new(problem: Problem) -> Model {
   if (count else fail TooManyStates { count }) > max_states { fail TooManyStates { count } }
 
   stocks = problem.cooler.every_stock()
+  rooms = stocks.map(stock => problem.cooler.room(stock))
   var numbers = Map<Stock, u32>(), first_states = List<Size>(), states = 0
   for at, stock in stocks {
     numbers[stock] = u32(at)
     first_states.push(states)
-    states += problem.cooler.room(stock) + 1
+    states += rooms[at] + 1
   }
 
   full = tabulate(problem, numbers, :full)
   reduced = tabulate(problem, numbers, :reduced)
-  Model { problem, stocks, first_states, full, reduced }
+  Model { problem, stocks, rooms, first_states, full, reduced }
 }
 
 fn tabulate(problem: Problem, numbers: Map<Stock, u32>, pricing: Pricing) -> Moves {
@@ -63,9 +67,6 @@ fn tabulate(problem: Problem, numbers: Map<Stock, u32>, pricing: Pricing) -> Mov
 
   moves
 }
-
-// Returns the largest order that fits.
-pub fn Model.room(self, stock: Size) -> Size { @problem.cooler.room(@stocks[stock]) }
 
 fn Model.moves(self, pricing: Pricing) -> read Moves {
   match pricing {

@@ -56,7 +56,7 @@ fn worth(model: Model, values: [F64], stock: Size, action: Action) -> F64 {
 
 fn best_worth(model: Model, values: [F64], stock: Size) -> F64 {
   var best = -F64.infinity()
-  for order in 0..=model.room(stock) {
+  for order in 0..=model.rooms[stock] {
     for pricing in Pricing.all {
       best = max(best, worth(model, values, stock, Action { order, pricing }))
     }
@@ -70,7 +70,7 @@ fn choose(model: Model, values: [F64], stock: Size) -> Action {
   claim model.problem.cooler.has_room(model.stocks[stock], result.order)
 
   good_enough = best_worth(model, values, stock) - tolerance(model)
-  for order in 0..=model.room(stock) {
+  for order in 0..=model.rooms[stock] {
     for pricing in Pricing.all {
       action = Action { order, pricing }
       if worth(model, values, stock, action) >= good_enough { return action }
