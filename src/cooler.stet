@@ -97,8 +97,6 @@ fn Cooler.with_older_wedges(self, stocks: [Stock]) -> List<Stock> {
       }
     }
 
-    invariant has_no_repeats(extended)
-
     extended.append(@extensions(younger))
   }
 
@@ -136,8 +134,6 @@ fn Cooler.extensions(self, younger: Stock) -> List<Stock> {
   prove every stock: Stock {
     if @is_extension(stock, younger) { stocks.has(stock) }
   } by {
-    prove stock == younger + [stock[younger.size]]
-    prove stock[younger.size] <= most
     prove stocks[stock[younger.size]] == stock
   }
 

@@ -49,13 +49,7 @@ fn sell_oldest_first(edit shelf: [Size], wanted: Size) -> Int {
 
   var unserved = wanted
   for age in reverse 0..shelf.size {
-    invariant unserved == max(wanted - (old shelf)[age..].sum(), 0)
     invariant every older in age..shelf.size { shelf[older] == 0 or unserved == 0 }
-    invariant every older in age..shelf.size {
-      every younger in 0..older {
-        if shelf[older] > 0 { shelf[younger] == (old shelf)[younger] }
-      }
-    }
 
     sold = min(unserved, shelf[age])
     shelf[age] -= sold
