@@ -64,6 +64,14 @@ test "the card says so if the cheese doesn't pay" with scenarios {
   })
 }
 
+test "the card says so if its averages never settled" with scenarios {
+  drifting = "--wheel-cost 18 --wedges-per-wheel 6 --shelf-life 8 --cooler 3"
+    + " --price 6 --demand 0:5,3:90,6:5 --markdown-price 4.80 --markdown-demand 1:5,4:90,7:5"
+  with_tool(() => {
+    expect run_command(drifting).stdout.contains("they're taken over 1,000 years")
+  })
+}
+
 test "too many states are refused, with no card" with scenarios {
   advice = "Try a smaller --cooler, a shorter --shelf-life or fewer --wedges-per-wheel.\n"
   with_tool(() => {
