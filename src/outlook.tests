@@ -32,6 +32,32 @@ test "averages that hang on a freak run of weeks are taken over a thousand years
 }
 
 test "the averages are those of following the policy wedge by wedge" (small: Small) {
+  expect_plain_averages(small)
+}
+
+test "averages that take thousands of weeks to settle" {
+  expect_plain_averages(Small {
+    wheels: 2,
+    wedges_per_wheel: 4,
+    shelf_life: 4,
+    wheel_cost: 2,
+    markdown: 4,
+    full_weeks: [1, 0, 1, 1],
+    reduced_weeks: [0, 5, 6, 8],
+  })
+
+  expect_plain_averages(Small {
+    wheels: 2,
+    wedges_per_wheel: 4,
+    shelf_life: 4,
+    wheel_cost: 8,
+    markdown: 1,
+    full_weeks: [3, 1, 3, 3],
+    reduced_weeks: [5, 0, 6, 1],
+  })
+}
+
+fn expect_plain_averages(small: Small) {
   model = Model.new(small.problem())
   actions = solver.solve(model).actions
   outlook = long_run(model, actions)

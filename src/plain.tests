@@ -81,27 +81,32 @@ pub fn Stall.best_average(
     @choices[at].filter(choice => is_allowed(stocks[at], choice.action))
   })
 
-  // The first weeks are left out, and the rest are a whole number of any short cycle.
-  warm_up = 1000
+  // Looks further ahead, a span at a time, until one more span adds as much as the last did. A span
+  // is a whole number of any short cycle.
   span = 2520
-  var totals = List.filled(stocks.size, 0.0), after_warm_up = 0.0
-  for week in 1..=warm_up + span {
-    totals = allowed.map(choices => {
-      var best = -F64.infinity()
-      for choice in choices {
-        var total = 0.0
-        for outcome in choice.outcomes {
-          total += outcome.chance * (measure(choice.action, outcome) + totals[outcome.next])
-        }
+  var totals = List.filled(stocks.size, 0.0), last_average = F64.infinity()
+  loop {
+    before = totals[0]
+    for _ in 0..span {
+      totals = allowed.map(choices => best_total(choices, totals, measure))
+    }
 
-        best = max(best, total)
-      }
+    average = (totals[0] - before) / F64(span)
+    if (average - last_average).abs() < 1e-9 { return average }
+    last_average = average
+  }
+}
 
-      best
-    })
+fn best_total(choices: [Choice], later: [F64], measure: fn(Action, Outcome) -> F64) -> F64 {
+  var best = -F64.infinity()
+  for choice in choices {
+    var total = 0.0
+    for outcome in choice.outcomes {
+      total += outcome.chance * (measure(choice.action, outcome) + later[outcome.next])
+    }
 
-    if week == warm_up { after_warm_up = totals[0] }
+    best = max(best, total)
   }
 
-  (totals[0] - after_warm_up) / F64(span)
+  best
 }
