@@ -18,3 +18,22 @@
 5. A problem with too many states is refused before any solving begins.
 6. No other way of ordering and marking down earns more in the long run than the card's.
 7. The profit, waste and sellouts on the card are what I'd average by following it.
+
+## Other rules
+- The shelf life counts the week of delivery, so with 1, nothing is carried over.
+- A cut wheel takes up a whole wheel's place in the cooler.
+- The card covers any count of wedges that selling the oldest first can leave, and not only those
+  that the entered demand levels lead to. It has no line for two cut wheels at once.
+- Profit is sales less the cost of wheels. Expired wedges are worth nothing, good ones are never
+  thrown out to make room, and a customer who finds none doesn't come back for it.
+- A state is a stock together with an order that fits beside it. So there are more states, which
+  the limit counts, than there are stocks on the card.
+- Weekly profits within a ten-thousandth of a wedge's full price count as the same. That's allowed
+  once for settling and once for ties, so the card may earn twice that much less than the best plan.
+- In a tie, the smaller order wins, and then the full price.
+- If the card's long-run averages haven't settled after 2,000 years of weeks, they're taken over the
+  last 1,000, and the card says so. That doesn't affect its orders or markdowns.
+- The markdown price has to be below the full price. Amounts and percentages have up to two decimal
+  places, and a level of demand can't be listed twice.
+- The spec gives no ranges. A shelf life can be up to 52 weeks, since the card has a column for each
+  age. Counts can be up to a million and amounts up to a billion, so that nothing overflows.
