@@ -23,30 +23,47 @@ fn number(cell: Str) -> F64 {
   cell.trim_suffix("%").to_float() else panic("a cell is a number")
 }
 
+data Range { low: F64, high: F64 }
+
 // A cell is a number or a range, such as 3-9.
-fn covers(cell: Str, value: F64, within: F64 = 0.0) -> Bool {
+fn read_range(cell: Str) -> Range {
   (low, high) = cell.cut('-')
-  number(low) - within <= value <= number(high else low) + within
+  Range { low: number(low), high: number(high else low) }
 }
 
-data Advice { action: Action, waste: Text, sellout: Text }
+data Row { counts: List<Range>, action: Action, price: Text, waste: Range, sellout: Range }
 
-// Returns what each line that matches the stock says.
-fn look_up(card: Str, stock: Stock) -> List<Advice> {
+fn read_rows(card: Str) -> List<Row> {
   rows = card.split_text("\n\n").get(2) else panic("the table is the third paragraph")
-  rows.lines()[1..].filter_map(line => {
+  ages = rows.count("wk old")
+  rows.lines()[1..].map(line => {
     cells = line.words().list()
-    for age, wedges in stock {
-      if not covers(cells[age], F64(wedges)) { return none }
+    Row {
+      counts: cells[..ages].map(cell => read_range(cell)),
+      action: Action {
+        order: cells[ages].to_int() else panic("an order is a whole number"),
+        pricing: if cells.has("markdown") { :reduced } else { :full },
+      },
+      price: cells[cells.size - 3],
+      waste: read_range(cells[cells.size - 2]),
+      sellout: read_range(cells[cells.size - 1]),
     }
-
-    action = Action {
-      order: cells[stock.size].to_int() else panic("an order is a whole number"),
-      pricing: if cells.has("markdown") { :reduced } else { :full },
-    }
-
-    some(Advice { action, waste: cells[cells.size - 2], sellout: cells[cells.size - 1] })
   })
+}
+
+fn Row.matches(self, stock: Stock) -> Bool {
+  every age, wedges in stock { @counts[age].low <= F64(wedges) <= @counts[age].high }
+}
+
+// Returns how many different stocks would match, whether or not a cooler could hold them.
+fn Row.breadth(self) -> F64 {
+  var product = 1.0
+  for count in @counts { product *= count.high - count.low + 1.0 }
+  product
+}
+
+fn look_up(rows: [Row], stock: Stock) -> Action {
+  rows.first_where(row => row.matches(stock))?.action else panic("each stock has a line")
 }
 
 fn long_run_figure(card: Str, label: Str) -> F64 {
@@ -54,25 +71,50 @@ fn long_run_figure(card: Str, label: Str) -> F64 {
   number(line.words().list()[1])
 }
 
-test "each stock that can come up has one line, with an order that fits and that week's odds" (
+// Whether the range runs from the lowest of the figures to the highest, to one decimal place.
+fn Range.just_spans(self, figures: [F64]) -> Bool {
+  rounding = 0.0501
+  figures.all(figure => @low - rounding <= figure <= @high + rounding)
+    and figures.any(figure => is_near(figure, @low, within: rounding))
+    and figures.any(figure => is_near(figure, @high, within: rounding))
+}
+
+fn expect_exact_lines(problem: Problem, is_merged: Bool) {
+  rows = read_rows(card_for(problem, is_merged))
+  stall = Stall.new(problem, has_surprises: true)
+  stocks = stall.stocks()
+  for stock in stocks { expect rows.count(row => row.matches(stock)) == 1 }
+
+  for row in rows {
+    var wastes = List<F64>(), sellouts = List<F64>()
+    for at, stock in stocks {
+      if not row.matches(stock) { continue }
+      outcomes = stall.outcomes_of(at, row.action) else panic("the order doesn't fit")
+      var waste = 0.0, sellout = 0.0
+      for week in outcomes {
+        waste += week.chance * F64(week.wasted)
+        if week.missed > 0 { sellout += week.chance * 100.0 }
+      }
+
+      // A whole percentage needs no rounding.
+      if sellout == sellout.round() { expect row.sellout.low <= sellout <= row.sellout.high }
+      wastes.push(waste)
+      sellouts.push(sellout)
+    }
+
+    expect row.breadth() == F64(wastes.size)
+    expect row.waste.just_spans(wastes)
+    expect row.sellout.just_spans(sellouts)
+    price = if row.action.pricing is :full { problem.full.price } else { problem.reduced.price }
+    expect row.price == "{price}"
+  }
+}
+
+test "each stock has one line, with an order that fits, and ranges no wider than its stocks'" (
   small: Small,
   is_merged: Bool,
 ) {
-  card = card_for(small.problem(), is_merged)
-  stall = Stall.new(small.problem())
-  for at, stock in stall.stocks() {
-    found = look_up(card, stock)
-    expect found.size == 1
-    outcomes = stall.outcomes_of(at, found[0].action) else panic("the order doesn't fit")
-    var waste = 0.0, sellout = 0.0
-    for week in outcomes {
-      waste += week.chance * F64(week.wasted)
-      if week.missed > 0 { sellout += week.chance * 100.0 }
-    }
-
-    expect covers(found[0].waste, waste, within: 0.0501)
-    expect covers(found[0].sellout, sellout)
-  }
+  expect_exact_lines(small.problem(), is_merged)
 }
 
 test "following the card earns the best profit, with the averages that it prints" (
@@ -84,9 +126,10 @@ test "following the card earns the best profit, with the averages that it prints
   profit = stall.best_average((_, _) => true, (_, week) => week.profit)
   expect is_near(long_run_figure(card, "Profit"), profit, within: 0.006)
 
+  rows = read_rows(card)
   for label in ["Profit", "Ordered", "Sold", "Waste", "Sellouts", "Markdowns"] {
     followed = stall.best_average(
-      (stock, action) => look_up(card, stock)[0].action == action,
+      (stock, action) => look_up(rows, stock) == action,
       (action, week) => {
         match label {
           "Profit" => week.profit

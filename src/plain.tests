@@ -10,10 +10,17 @@ pub data Outcome { chance: F64, profit: F64, sold: Int, wasted: Int, missed: Int
 data Choice { action: Action, outcomes: List<Outcome> }
 
 // Each cooler that can follow from an empty one, as the age of each of its wedges, oldest first.
-pub type Stall { shelf_life: Int, coolers: List<List<Int>>, choices: List<List<Choice>> }
+pub type Stall {
+  shelf_life: Int,
+  coolers: List<List<Int>> = [],
+  numbers: Map<List<Int>, Size> = Map(),  // Each cooler's place in `coolers`.
+  choices: List<List<Choice>> = [],
+}
 
-pub fn Stall.new(problem: Problem) -> Stall {
-  var stall = Stall { shelf_life: problem.cooler.shelf_life, coolers: [[]], choices: [] }
+// With `has_surprises`, it also has the coolers that are left by sales that the odds don't list.
+pub fn Stall.new(problem: Problem, has_surprises: Bool = false) -> Stall {
+  var stall = Stall { shelf_life: problem.cooler.shelf_life }
+  _ = stall.number([])
   while stall.choices.size < stall.coolers.size {
     ages = copy stall.coolers[stall.choices.size]
     places_used = Set.of(ages).keys().sum(age => {
@@ -29,9 +36,30 @@ pub fn Stall.new(problem: Problem) -> Stall {
     }
 
     stall.choices.push(choices)
+
+    // One more customer would have taken the oldest wedge, or nobody might come at all.
+    if has_surprises {
+      if not ages.is_empty() { _ = stall.number(ages[1..]) }
+      for order in 0..=problem.cooler.wheels - places_used {
+        fresh = List.filled(order * problem.cooler.wedges_per_wheel, 0)
+        _ = stall.number(stall.a_week_older(ages + fresh))
+      }
+    }
   }
 
   stall
+}
+
+// Adds the cooler if it's new.
+fn Stall.number(edit self, ages: [Int]) -> Size {
+  if @numbers.get(ages) is some(known) { return known }
+  @numbers[ages] = @coolers.size
+  @coolers.push(ages)
+  @coolers.size - 1
+}
+
+fn Stall.a_week_older(self, ages: [Int]) -> List<Int> {
+  ages.map(age => age + 1).filter(age => age < @shelf_life)
 }
 
 fn Stall.outcomes(edit self, problem: Problem, ages: [Int], action: Action) -> List<Outcome> {
@@ -45,15 +73,14 @@ fn Stall.outcomes(edit self, problem: Problem, ages: [Int], action: Action) -> L
       sold += 1
     }
 
-    kept = shelf.map(age => age + 1).filter(age => age < @shelf_life)
-    @coolers.push_unique(kept)
+    kept = @a_week_older(shelf)
     outcomes.push(Outcome {
       chance: F64(level.percent.units) / 1e4,
       profit: F64(sold * offer.price.units - action.order * problem.wheel_cost.units) / 100.0,
       sold,
       wasted: shelf.size - kept.size,
       missed: level.wedges - sold,
-      next: @coolers.find(kept) else panic("it was just added"),
+      next: @number(kept),
     })
   }
 
