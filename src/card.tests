@@ -2,8 +2,8 @@
 
 import ./lines
 import ./outlook
-import ./plain { Stall }
-import ./samples { Small, is_near }
+import ./plain { Outcome, Stall }
+import ./samples { Small, drifting, is_near, varied }
 import ./solver
 import ./stock { Stock }
 
@@ -117,6 +117,27 @@ test "each stock has one line, with an order that fits, and ranges no wider than
   expect_exact_lines(small.problem(), is_merged)
 }
 
+test "the lines are as exact with cents and uneven odds" (seed: u32, is_merged: Bool) {
+  expect_exact_lines(varied(seed), is_merged)
+}
+
+const labels: List<Text> = ["Profit", "Ordered", "Sold", "Waste", "Sellouts", "Markdowns"]
+
+fn measure(label: Str, action: Action, week: Outcome) -> F64 {
+  match label {
+    "Profit" => week.profit
+    "Ordered" => F64(action.order)
+    "Sold" => F64(week.sold)
+    "Waste" => F64(week.wasted)
+    "Sellouts" => if week.missed > 0 { 100.0 } else { 0.0 }
+    else => if action.pricing is :reduced { 100.0 } else { 0.0 }
+  }
+}
+
+fn rounding_of(label: Str) -> F64 {
+  if label is "Sellouts" | "Markdowns" { 0.0501 } else { 0.00501 }
+}
+
 test "following the card earns the best profit, with the averages that it prints" (
   small: Small,
   is_merged: Bool,
@@ -127,22 +148,58 @@ test "following the card earns the best profit, with the averages that it prints
   expect is_near(long_run_figure(card, "Profit"), profit, within: 0.006)
 
   rows = read_rows(card)
-  for label in ["Profit", "Ordered", "Sold", "Waste", "Sellouts", "Markdowns"] {
+  for label in labels {
     followed = stall.best_average(
       (stock, action) => look_up(rows, stock) == action,
-      (action, week) => {
-        match label {
-          "Profit" => week.profit
-          "Ordered" => F64(action.order)
-          "Sold" => F64(week.sold)
-          "Waste" => F64(week.wasted)
-          "Sellouts" => if week.missed > 0 { 100.0 } else { 0.0 }
-          else => if action.pricing is :reduced { 100.0 } else { 0.0 }
-        }
-      },
+      (action, week) => measure(label, action, week),
     )
 
-    rounding = if label is "Sellouts" | "Markdowns" { 0.0501 } else { 0.00501 }
-    expect is_near(long_run_figure(card, label), followed, within: rounding)
+    expect is_near(long_run_figure(card, label), followed, within: rounding_of(label))
   }
+}
+
+test "with cents and uneven odds, the card earns the best profit from any stock" (seed: u32) {
+  problem = varied(seed)
+  rows = read_rows(card_for(problem, is_merged: true))
+
+  // NOTES.md allows two ten-thousandths of the full price.
+  allowance = 2e-4 * F64(problem.full.price.units) / 100.0
+  expect Stall.new(problem, has_surprises: true).is_best(stock => look_up(rows, stock), allowance)
+}
+
+test "with cents and uneven odds, following the card gives the averages that it prints" (
+  seed: u32,
+) {
+  expect_printed_averages(varied(seed))
+}
+
+test "averages that never settle are those of the second thousand years" {
+  expect_printed_averages(drifting())
+}
+
+fn expect_printed_averages(problem: Problem) {
+  card = card_for(problem, is_merged: true)
+  rows = read_rows(card)
+
+  // 720,720 weeks are a whole number of any cycle of up to 16.
+  span = if card.contains("taken over 1,000 years") { 1000 * 52 } else { 720_720 }
+  weeks = Stall.new(problem).weeks_under(stock => look_up(rows, stock), span)
+  for label in labels {
+    average = weeks.sum(((action, week)) => week.chance * measure(label, action, week))
+
+    // A profit in the millions has more digits than either side works out.
+    error = 1e-8 * average.abs()
+    expect is_near(long_run_figure(card, label), average, within: rounding_of(label) + error)
+  }
+}
+
+test "the varied problems often have cents, rare weeks, markdowns and ranges" {
+  problems = List.filled_by(100, seed => varied(u32(seed)))
+  expect problems.count(problem => problem.full.price.units % 100 != 0) > 50
+  expect problems.count(problem => problem.full.demand.levels.any(level => level.percent < 1)) > 20
+
+  cards = problems.map(problem => read_rows(card_for(problem, is_merged: true)))
+  expect cards.count(rows => rows[0].action.order > 0) > 50
+  expect cards.count(rows => Set.of(rows.map(row => row.price)).size == 2) > 30
+  expect cards.count(rows => rows.any(row => row.waste.low < row.waste.high)) > 30
 }

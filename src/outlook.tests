@@ -1,7 +1,6 @@
-import ./cooler { Cooler }
 import ./plain { Outcome, Stall }
 import ./problem { Problem }
-import ./samples { Small, brie, is_near, offer }
+import ./samples { Small, brie, drifting, is_near, offer }
 import ./solver
 
 test "a wheel every other week, of which two wedges expire" {
@@ -16,16 +15,8 @@ test "a wheel every other week, of which two wedges expire" {
   expect outlook.is_settled
 }
 
-// Only a long run of weeks with no customers leads to a markdown, and so to an odd number of
-// wedges.
 test "averages that hang on a freak run of weeks are taken over a thousand years" {
-  model = Model.new(Problem {
-    cooler: Cooler { wheels: 3, wedges_per_wheel: 6, shelf_life: 8 },
-    wheel_cost: 18,
-    full: offer(6, "0:5,3:90,6:5"),
-    reduced: offer(4.80, "1:5,4:90,7:5"),
-  })
-
+  model = Model.new(drifting())
   outlook = long_run(model, solver.solve(model).actions)
   expect not outlook.is_settled
   expect is_near(outlook.week.profit, 3.0 * 6.0 - 0.5 * 18.0, within: 0.001)

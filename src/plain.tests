@@ -137,3 +137,104 @@ fn best_total(choices: [Choice], later: [F64], measure: fn(Action, Outcome) -> F
 
   best
 }
+
+// Returns the plan's choice for each cooler.
+fn Stall.following(self, plan: fn(Stock) -> Action) -> List<Choice> {
+  stocks = @stocks()
+  List.filled_by(stocks.size, at => {
+    action = plan(stocks[at])
+    @choices[at].first_where(choice => choice.action == action) else panic("the order fits")
+  })
+}
+
+// Looks half a week further ahead, so that a cycle evens out, and returns what a whole week would
+// have added to each cooler's profit. Wherever she starts, the best average that these choices can
+// earn is between the least and the most of those.
+fn look_further(choices: [List<Choice>], edit totals: [F64]) -> List<F64> {
+  added = List.filled_by(totals.size, at => {
+    best_total(choices[at], totals, (_, week) => week.profit) - totals[at]
+  })
+
+  for at, edit total in totals { total += added[at] / 2.0 }
+  added
+}
+
+fn least(amounts: [F64]) -> F64 {
+  amounts.min_by(amount => amount) else panic("it isn't empty")
+}
+
+fn most(amounts: [F64]) -> F64 {
+  amounts.max_by(amount => amount) else panic("it isn't empty")
+}
+
+// Whether the plan's weekly profit is within the allowance of the best, from every cooler.
+pub fn Stall.is_best(self, plan: fn(Stock) -> Action, allowance: F64) -> Bool {
+  followed: List<List<Choice>> = @following(plan).map(choice => [choice])
+  var best = List.filled(@coolers.size, 0.0), earned = copy best
+  for _ in 0..1_000_000 {
+    (possible, got) = (look_further(@choices, edit best), look_further(followed, edit earned))
+    if most(possible) - least(got) <= allowance { return true }
+    if least(possible) - most(got) > allowance { return false }
+  }
+
+  false
+}
+
+// A run of weeks under one plan. For each cooler that it begins with, this has the chance that it
+// ends with each other, and how many of its weeks can be expected to begin with each.
+data Run { endings: List<List<F64>>, visits: List<List<F64>> }
+
+fn Run.then(self, later: Run) -> Run {
+  var run = Run { endings: zeros(@endings.size), visits: @visits }
+  for from, chances in @endings {
+    for via, chance in chances {
+      if chance == 0.0 { continue }
+      for to in 0..chances.size {
+        run.endings[from][to] += chance * later.endings[via][to]
+        run.visits[from][to] += chance * later.visits[via][to]
+      }
+    }
+  }
+
+  run
+}
+
+fn Run.repeated(self, times: Int) -> Run {
+  if times == 1 { return self }
+  pairs = @then(self).repeated(times / 2)
+  if times % 2 == 0 { pairs } else { pairs.then(self) }
+}
+
+fn zeros(size: Size) -> List<List<F64>> { List.filled(size, List.filled(size, 0.0)) }
+
+// Follows the plan from an empty cooler for this many weeks, and then for as many again. Returns
+// each way that a week can go, where its chance is its share of those later weeks.
+pub fn Stall.weeks_under(self, plan: fn(Stock) -> Action, weeks: Int) -> List<(Action, Outcome)> {
+  followed = @following(plan)
+  var reached: List<Size> = [0], done = 0
+  while done < reached.size {
+    for outcome in followed[reached[done]].outcomes { reached.push_unique(outcome.next) }
+    done += 1
+  }
+
+  var week = Run { endings: zeros(reached.size), visits: zeros(reached.size) }
+  for from, cooler in reached {
+    week.visits[from][from] = 1.0
+    for outcome in followed[cooler].outcomes {
+      week.endings[from][reached.find(outcome.next) else panic("it was reached")] += outcome.chance
+    }
+  }
+
+  once = week.repeated(weeks)
+  twice = once.then(once)
+  visits = List.filled_by(reached.size, at => twice.visits[0][at] - once.visits[0][at])
+  var shares = List<(Action, Outcome)>()
+  for at, cooler in reached {
+    share = visits[at] / visits.sum()
+    for outcome in followed[cooler].outcomes {
+      shares.push((followed[cooler].action, Outcome { ..outcome, chance: share * outcome.chance }))
+    }
+  }
+
+  shares
+}

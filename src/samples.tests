@@ -1,8 +1,9 @@
 // Problems that several modules' tests use.
 
+import random
 import ./cooler { Cooler }
-import ./demand { Demand, Level, Percent }
-import ./problem { Money, Offer, Problem }
+import ./demand { Demand, Hundredths, Level, Percent }
+import ./problem { Cents, Money, Offer, Problem }
 
 pub fn offer(price: Money, odds: Str) -> Offer {
   Offer { price, demand: Demand.read(odds) else panic("a test's odds add up to 100") }
@@ -14,6 +15,17 @@ pub fn brie() -> Problem {
     wheel_cost: 28,
     full: offer(7, "4:25,9:50,14:25"),
     reduced: offer(5, "10:25,15:50,20:25"),
+  }
+}
+
+// Only a long run of weeks with no customers leads to a markdown, and so to an odd number of
+// wedges.
+pub fn drifting() -> Problem {
+  Problem {
+    cooler: Cooler { wheels: 3, wedges_per_wheel: 6, shelf_life: 8 },
+    wheel_cost: 18,
+    full: offer(6, "0:5,3:90,6:5"),
+    reduced: offer(4.80, "1:5,4:90,7:5"),
   }
 }
 
@@ -52,6 +64,42 @@ fn demand_in(weeks: [UpToNine]) -> Demand {
     .map(wedges => Level { wedges, percent: quarter * weeks.count(each => each == wedges) })
 
   Demand.of(levels) else panic("four quarters make a whole")
+}
+
+// A problem with cents, uneven odds, and up to 8 wheels, 12 wedges or 8 weeks. It's made from a
+// seed so that its numbers suit each other. Otherwise the cheese would seldom be worth a thought.
+pub fn varied(seed: u32) -> Problem {
+  var rng = random.new(seed)
+  shelf_life = rng.between(1, 8)
+  wheels = rng.between(1, min(16 / shelf_life, 8))
+  cooler = Cooler { wheels, wedges_per_wheel: rng.between(1, 12), shelf_life }
+
+  price = rng.between(2, [20, 2000, 2000, 7_000_000_000][rng.below(4)])
+  cost = rng.between(0, price * cooler.wedges_per_wheel * 11 / 10)
+  busiest = rng.between(1, cooler.capacity() + 2)
+  Problem {
+    cooler,
+    wheel_cost: Cents.units(cost),
+    full: Offer { price: Cents.units(price), demand: uneven_demand(edit rng, busiest) },
+    reduced: Offer {
+      price: Cents.units(rng.between(price / 2, price - 1)),
+      demand: uneven_demand(edit rng, 2 * busiest),
+    },
+  }
+}
+
+// It has up to five levels, in no order, and some are as rare as 0.01%.
+fn uneven_demand(edit rng: random.Rng, busiest: Int) -> Demand {
+  wanted = rng.sample(List.filled_by(busiest + 1, n => n), rng.between(1, min(busiest + 1, 5)))
+  var levels = List<Level>(), left = 10_000
+  for wedges in wanted[1..] {
+    units = rng.between(1, if rng.chance(0.25) { 30 } else { left / 2 })
+    levels.push(Level { wedges, percent: Hundredths.units(units) })
+    left -= units
+  }
+
+  levels.push(Level { wedges: wanted[0], percent: Hundredths.units(left) })
+  Demand.of(levels) else panic("the last level takes what's left")
 }
 
 pub fn is_near(a: F64, b: F64, within: F64 = 1e-9) -> Bool { (a - b).abs() <= within }
