@@ -30,7 +30,9 @@
   the limit counts, than there are stocks on the card.
 - Weekly profits within a ten-thousandth of a wedge's full price count as the same. That's allowed
   once for settling and once for ties, so the card may earn twice that much less than the best plan.
-- In a tie, the smaller order wins, and then the full price.
+- In a tie, the smaller order wins, and then the full price. But a gain isn't put off forever just
+  because next week would do as well. A line is changed if doing something else once would earn
+  clearly more, which is two ten-thousandths of the full price for each week that it takes to tell.
 - If the card's long-run averages haven't settled after 2,000 years of weeks, they're taken over the
   last 1,000, and the card says so. That doesn't affect its orders or markdowns.
 - The markdown price has to be below the full price. Amounts and percentages have up to two decimal

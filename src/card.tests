@@ -1,9 +1,10 @@
 // These tests read the printed card as a seller would, and follow it in the plain model.
 
+import ./cooler { Cooler }
 import ./lines
 import ./outlook
 import ./plain { Outcome, Stall }
-import ./samples { Small, drifting, is_near, varied }
+import ./samples { Small, brie, drifting, is_near, offer, varied }
 import ./solver
 import ./stock { Stock }
 
@@ -161,10 +162,46 @@ test "following the card earns the best profit, with the averages that it prints
 test "with cents and uneven odds, the card earns the best profit from any stock" (seed: u32) {
   problem = varied(seed)
   rows = read_rows(card_for(problem, is_merged: true))
+  stall = Stall.new(problem, has_surprises: true)
+  expect stall.is_best(stock => look_up(rows, stock), allowance(problem))
+}
 
-  // NOTES.md allows two ten-thousandths of the full price.
-  allowance = 2e-4 * F64(problem.full.price.units) / 100.0
-  expect Stall.new(problem, has_surprises: true).is_best(stock => look_up(rows, stock), allowance)
+// NOTES.md allows two ten-thousandths of the full price a week.
+fn allowance(problem: Problem) -> F64 { 2e-4 * F64(problem.full.price.units) / 100.0 }
+
+fn expect_no_poor_line(problem: Problem) {
+  rows = read_rows(card_for(problem, is_merged: true))
+  stall = Stall.new(problem, has_surprises: true)
+  expect stall.improvement(stock => look_up(rows, stock), allowance(problem)) == none
+}
+
+test "no line has a better action, however seldom it comes up" (small: Small) {
+  expect_no_poor_line(small.problem())
+}
+
+test "nor has any line with cents and uneven odds" (seed: u32) { expect_no_poor_line(varied(seed)) }
+
+test "spare wedges aren't carried forever when the demand comes in round numbers" {
+  cooler = Cooler { wheels: 3, wedges_per_wheel: 6, shelf_life: 8 }
+  (full, reduced) = (offer(6, "0:5,3:90,6:5"), offer(4.80, "1:5,4:90,7:5"))
+  expect_no_poor_line(Problem { cooler, wheel_cost: 18, full, reduced })
+}
+
+test "no line is poor when it takes a rare week to use the spare wedges" {
+  cooler = Cooler { wheels: 4, wedges_per_wheel: 12, shelf_life: 3 }
+  full = offer(0.11, each("11:0.02,18:99.98", "14:99.93,16:0.07"))
+  expect_no_poor_line(Problem { cooler, wheel_cost: 1.19, full, reduced: offer(0.08, "40:100") })
+}
+
+test "the plain model notices a glut that isn't marked down, though the average is as good" {
+  rows = read_rows(card_for(brie(), is_merged: true))
+  stall = Stall.new(brie(), has_surprises: true)
+  expect stall.is_best(stock => with_a_slip(rows, stock), allowance(brie()))
+  expect stall.improvement(stock => with_a_slip(rows, stock), allowance(brie()))?.stock == [20]
+}
+
+fn with_a_slip(rows: [Row], stock: Stock) -> Action {
+  if stock == [20] { Action { order: 0, pricing: :full } } else { look_up(rows, stock) }
 }
 
 test "with cents and uneven odds, following the card gives the averages that it prints" (

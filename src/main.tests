@@ -65,8 +65,8 @@ test "the card says so if the cheese doesn't pay" with scenarios {
 }
 
 test "the card says so if its averages never settled" with scenarios {
-  drifting = "--wheel-cost 18 --wedges-per-wheel 6 --shelf-life 8 --cooler 3"
-    + " --price 6 --demand 0:5,3:90,6:5 --markdown-price 4.80 --markdown-demand 1:5,4:90,7:5"
+  drifting = "--wheel-cost 12 --wedges-per-wheel 6 --shelf-life 8 --cooler 3"
+    + " --price 6 --demand 2:0.01,3:99.99 --markdown-price 2 --markdown-demand 7:100"
   with_tool(() => {
     expect run_command(drifting).stdout.contains("they're taken over 1,000 years")
   })

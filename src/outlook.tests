@@ -19,7 +19,7 @@ test "averages that hang on a freak run of weeks are taken over a thousand years
   model = Model.new(drifting())
   outlook = long_run(model, solver.solve(model).actions)
   expect not outlook.is_settled
-  expect is_near(outlook.week.profit, 3.0 * 6.0 - 0.5 * 18.0, within: 0.001)
+  expect is_near(outlook.week.profit, 3.0 * 6.0 - 0.5 * 12.0, within: 0.001)
 }
 
 test "the averages are those of following the policy wedge by wedge" (small: Small) {

@@ -180,6 +180,36 @@ pub fn Stall.is_best(self, plan: fn(Stock) -> Action, allowance: F64) -> Bool {
   false
 }
 
+// Another action for a stock, and how much more it earns in all if the plan is followed afterward.
+pub data Improvement { stock: Stock, planned: Action, better: Action, gain: F64 }
+
+// Looks for a poor line, even one that comes up just once and so leaves the average as it is. It
+// looks ahead until it no longer matters where she began, and forgives the allowance for each week.
+pub fn Stall.improvement(self, plan: fn(Stock) -> Action, allowance: F64) -> Improvement? {
+  followed: List<List<Choice>> = @following(plan).map(choice => [choice])
+  var later = List.filled(@coolers.size, 0.0), weeks = 1.0
+  loop {
+    added = look_further(followed, edit later)
+    weeks += 0.5
+
+    // Two coolers may go on earning up to the allowance apart for ever.
+    gap = most(added) - least(added)
+    if gap <= allowance / 100.0 or (gap <= allowance and weeks >= 5000.0) { break }
+  }
+
+  for at, stock in @stocks() {
+    planned = best_total(followed[at], later, (_, week) => week.profit)
+    for choice in @choices[at] {
+      gain = best_total([choice], later, (_, week) => week.profit) - planned
+      if gain > allowance * weeks {
+        return Improvement { stock, planned: followed[at][0].action, better: choice.action, gain }
+      }
+    }
+  }
+
+  none
+}
+
 // A run of weeks under one plan. For each cooler that it begins with, this has the chance that it
 // ends with each other, and how many of its weeks can be expected to begin with each.
 data Run { endings: List<List<F64>>, visits: List<List<F64>> }

@@ -18,14 +18,13 @@ pub fn brie() -> Problem {
   }
 }
 
-// Only a long run of weeks with no customers leads to a markdown, and so to an odd number of
-// wedges.
+// The count of wedges is a multiple of 3 until a freak week, which comes once in 200 years.
 pub fn drifting() -> Problem {
   Problem {
     cooler: Cooler { wheels: 3, wedges_per_wheel: 6, shelf_life: 8 },
-    wheel_cost: 18,
-    full: offer(6, "0:5,3:90,6:5"),
-    reduced: offer(4.80, "1:5,4:90,7:5"),
+    wheel_cost: 12,
+    full: offer(6, "2:0.01,3:99.99"),
+    reduced: offer(2, "7:100"),
   }
 }
 

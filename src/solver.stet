@@ -3,6 +3,9 @@
 import ./model { Model }
 import ./problem { Action, Pricing, to_float }
 
+// Nearly every problem needs only a few, and the long-run profit is the best after any number.
+const max_reviews = 20
+
 pub data Policy {
   actions: List<Action>,  // For each of the model's stocks.
   rounds: Int,            // How many rounds it took for the profit to settle.
@@ -14,9 +17,51 @@ pub fn solve(model: Model) -> Policy {
     model.problem.cooler.has_room(stock, result.actions[at].order)
   }
 
-  (values, rounds) = settle(model)
-  actions = List.filled_by(model.stocks.size, stock => choose(model, values, stock))
-  Policy { actions, rounds }
+  // The best long-run profit lies between the lowest and the highest gain, and so does that of the
+  // actions that are best for these values.
+  best = settle(
+    model,
+    (values, stock) => best_worth(model, values, stock),
+    (low, high) => high - low <= tolerance(model),
+  )
+
+  var actions = List.filled_by(model.stocks.size, stock => {
+    choose(model, best.values, stock, tolerance(model))
+  })
+
+  for _ in 0..max_reviews {
+    if not review(model, edit actions, best.highest_gain) { break }
+  }
+
+  Policy { actions, rounds: best.rounds }
+}
+
+// With round demand levels, a few spare wedges can be carried forever. Selling them next week is
+// then always as good as selling them now, so the best values can count on a sale that the chosen
+// actions never make. This works out what the actions really earn, replaces each one that another
+// clearly beats, and returns whether there were any.
+fn review(model: Model, edit actions: [Action], most_profit: F64) -> Bool {
+  // The actions were chosen with one tolerance for settling and one for ties. A replacement only
+  // raises its stock's gain, so the long-run profit stays above `low`, and within those two.
+  allowance = 2.0 * tolerance(model)
+  earned = settle(
+    model,
+    (values, stock) => worth(model, values, stock, actions[stock]),
+    (low, high) => max(high, most_profit) - low <= allowance,
+  )
+
+  // The values may be off by the tolerance for each week that they cover, which is two rounds.
+  doubt = tolerance(model) * (1.0 + F64(earned.rounds) / 2.0)
+  var is_changed = false
+  for stock, edit action in actions {
+    if worth(model, earned.values, stock, action)
+        < best_worth(model, earned.values, stock) - doubt {
+      action = choose(model, earned.values, stock, doubt / 2.0)
+      is_changed = true
+    }
+  }
+
+  is_changed
 }
 
 // Weekly profits this close count as the same. The rounds that it takes to tell two nearly equal
@@ -25,21 +70,30 @@ fn tolerance(model: Model) -> F64 {
   to_float(max(model.problem.full.price, model.problem.reduced.price)) / 10_000.0
 }
 
-// Returns how much more each stock is worth than an empty cooler, and the number of rounds.
-fn settle(model: Model) -> (List<F64>, Int) {
+data Settled {
+  values: List<F64>,  // How much more each stock is worth than an empty cooler.
+  highest_gain: F64,
+  rounds: Int,
+}
+
+// Looks further and further ahead. A stock's gain is what one more week would add to its value, and
+// `is_settled` judges the lowest and the highest of those.
+fn settle(
+  model: Model,
+  worth_of: fn([F64], Size) -> F64,
+  is_settled: fn(F64, F64) -> Bool,
+) -> Settled {
   var values = List.filled(model.stocks.size, 0.0), gains = copy values, rounds = 0
   loop {
     var low = F64.infinity(), high = -F64.infinity()
     for stock, edit gain in gains {
-      gain = best_worth(model, values, stock) - values[stock]
+      gain = worth_of(values, stock) - values[stock]
       low = min(low, gain)
       high = max(high, gain)
     }
 
-    // The best long-run profit lies between the lowest and the highest gain, and so does that of
-    // the actions that are best for these values.
     rounds += 1
-    if high - low <= tolerance(model) { return (values, rounds) }
+    if is_settled(low, high) { return Settled { values, highest_gain: high, rounds } }
 
     // A full step would swing forever when the best plan is a cycle, such as a wheel every other
     // week. Half a step settles on the same values.
@@ -65,11 +119,12 @@ fn best_worth(model: Model, values: [F64], stock: Size) -> F64 {
   best
 }
 
-// Among actions that are worth the same, it takes the smallest order, and then the full price.
-fn choose(model: Model, values: [F64], stock: Size) -> Action {
+// Among actions within the margin of the best, it takes the smallest order, and then the full
+// price.
+fn choose(model: Model, values: [F64], stock: Size, margin: F64) -> Action {
   claim model.problem.cooler.has_room(model.stocks[stock], result.order)
 
-  good_enough = best_worth(model, values, stock) - tolerance(model)
+  good_enough = best_worth(model, values, stock) - margin
   for order in 0..=model.rooms[stock] {
     for pricing in Pricing.all {
       action = Action { order, pricing }

@@ -36,6 +36,14 @@ test "a glut in its last week is marked down" {
   expect actions_for(brie()).get([20]) == Action { order: 0, pricing: :reduced }
 }
 
+// A usual week takes in 28, and leaves the 3 wedges spare. One markdown takes in 35.
+test "spare wedges are sold now, though next week would do as well" {
+  cooler = Cooler { wheels: 2, wedges_per_wheel: 4, shelf_life: 2 }
+  problem = Problem { cooler, wheel_cost: 12, full: offer(7, "4:100"), reduced: offer(5, "7:100") }
+  expect actions_for(problem).get([0]) == at_full_price(1)
+  expect actions_for(problem).get([3]) == Action { order: 1, pricing: :reduced }
+}
+
 test "cheese that costs more than it sells for is never ordered" {
   expect actions_for(Problem { ..brie(), wheel_cost: 57 }).all((_, action) => action.order == 0)
 }
