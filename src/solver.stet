@@ -84,6 +84,7 @@ fn settle(
   is_settled: fn(F64, F64) -> Bool,
 ) -> Settled {
   var values = List.filled(model.stocks.size, 0.0), gains = copy values, rounds = 0
+  var start = copy values, steps = 0
   loop {
     var low = F64.infinity(), high = -F64.infinity()
     for stock, edit gain in gains {
@@ -95,10 +96,24 @@ fn settle(
     rounds += 1
     if is_settled(low, high) { return Settled { values, highest_gain: high, rounds } }
 
-    // A full step would swing forever when the best plan is a cycle, such as a wheel every other
-    // week. Half a step settles on the same values.
-    for stock, edit value in values { value += (gains[stock] - gains[0]) / 2.0 }
+    // Full steps would swing forever when the best plan is a cycle, such as a wheel every other
+    // week. So each stretch of rounds is pulled back toward its start, which averages the values
+    // over it (Halpern's iteration). A stretch of one round is half a step.
+    steps += 1
+    pull = 1.0 / F64(steps + 1)
+    for stock, edit value in values {
+      stepped = value + gains[stock] - gains[0]
+      value = stepped + pull * (start[stock] - stepped)
+    }
+
+    if steps >= stretch(rounds) { (start, steps) = (values, 0) }
   }
+}
+
+// Half steps suit most problems best, but take about 2n² rounds to even out a cycle of n weeks. A
+// stretch that's as long as the cycle does that at once.
+fn stretch(rounds: Int) -> Int {
+  if rounds < 200 { 1 } else { rounds / 8 }
 }
 
 // Returns this week's profit plus the value of what's left for next week.

@@ -32,6 +32,16 @@ test "a plan that repeats every other week settles" {
   expect actions.get([4]) == at_full_price(0)
 }
 
+// Half steps alone took 48,797 rounds. The best plan sells every wedge at the full price.
+test "a plan that repeats every 160 weeks settles in a few of its cycles" {
+  cooler = Cooler { wheels: 2, wedges_per_wheel: 160, shelf_life: 2 }
+  (full, reduced) = (offer(7, "159:100"), offer(5, "160:100"))
+  policy = solve(Model.new(Problem { cooler, wheel_cost: 480, full, reduced }))
+  expect policy.rounds < 10 * 160
+  expect policy.actions[..159].all(action => action == at_full_price(1))
+  expect policy.actions[159] == at_full_price(0)
+}
+
 test "a glut in its last week is marked down" {
   expect actions_for(brie()).get([20]) == Action { order: 0, pricing: :reduced }
 }
