@@ -18,6 +18,7 @@
 5. A problem with too many states is refused before any solving begins.
 6. No other way of ordering and marking down earns more in the long run than the card's.
 7. The profit, waste and sellouts on the card are what I'd average by following it.
+8. I'm never left waiting forever. If the profit won't settle, I'm told so, and get no card.
 
 ## Other rules
 - The shelf life counts the week of delivery, so with 1, nothing is carried over.
@@ -33,6 +34,9 @@
 - In a tie, the smaller order wins, and then the full price. But a gain isn't put off forever just
   because next week would do as well. A line is changed if doing something else once would earn
   clearly more, which is two ten-thousandths of the full price for each week that it takes to tell.
+  That check has about a second, or four times the solver's rounds, and otherwise the lines stand.
+- The solver gives up after weighing 200 billion outcomes. A round weighs one for each state and each
+  level of demand at either price.
 - If the card's long-run averages haven't settled after 2,000 years of weeks, they're taken over the
   last 1,000, and the card says so. That doesn't affect its orders or markdowns.
 - The markdown price has to be below the full price. Amounts and percentages have up to two decimal

@@ -54,10 +54,10 @@ With 8 wedges from last week and 12 from the week before, she orders nothing and
 range under Waste or Sellout runs from the lowest to the highest for that line's stocks. Add
 `--every-stock` to give each stock its own line and figures.
 
-It exits with 1 if the problem has over 250,000 states, 2 for a mistake in the options, and 3 if the
-card couldn't be written. A problem at that limit usually takes a few seconds. It can take minutes
-if two plans earn almost the same, or if demand hardly ever varies. NOTES.md has what it assumes
-about the stall.
+It exits with 1 if the problem has over 250,000 states, 2 for a mistake in the options, 3 if the
+card couldn't be written, and 4 if the profit wouldn't settle. A problem at that limit usually takes
+a few seconds. It can take minutes if two plans earn almost the same, or if demand varies by only a
+sliver of a wheel, and after about ten it gives up. NOTES.md has what it assumes about the stall.
 
 ## What's proved, and what's tested
 Proved, for every input:

@@ -57,10 +57,21 @@ fn refuse(refusal: TooManyStates) -> u8 {
   1
 }
 
-fn main() -> u8 {
+fn give_up(unsettled: solver.Unsettled) -> u8 {
+  io.print_error(
+    "cheese-card: the profit hadn't settled after {unsettled.rounds.with_noun("round", "rounds")}.\n"
+      + "Try fewer --wedges-per-wheel, or a --demand that varies more."
+  )
+
+  4
+}
+
+fn main() -> u8 { run(solver.max_work) }
+
+fn run(max_work: Size) -> u8 {
   options = cli.read<Options>("cheese-card") catch e { return cli.report(e) }
   model = Model.new(options.problem()) catch e { return refuse(e) }
-  policy = solver.solve(model)
+  policy = solver.solve(model, max_work) catch e { return give_up(e) }
   shown = if options.every_stock {
     lines.one_for_each(model.stocks)
   } else {

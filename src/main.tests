@@ -87,6 +87,19 @@ test "too many states are refused, with no card" with scenarios {
   })
 }
 
+// The tiny problem has 9 states and 3 levels of demand, and settles in round 24.
+fn hurried_main() -> u8 { run(9 * 3 * 23) }
+
+test "a profit that doesn't settle in time gives no card" with scenarios {
+  scenarios.run(hurried_main, autostart: false, () => {
+    expect run_command(tiny) == CommandResult {
+      exit_code: 4,
+      stderr: "cheese-card: the profit hadn't settled after 23 rounds.\n"
+        + "Try fewer --wedges-per-wheel, or a --demand that varies more.\n",
+    }
+  })
+}
+
 test "a mistake in the options is named" with scenarios {
   with_tool(() => {
     expect run_command("") == usage_error("--wheel-cost is needed")

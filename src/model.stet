@@ -75,6 +75,9 @@ fn Model.moves(self, pricing: Pricing) -> read Moves {
   }
 }
 
+// Counts the ways that a week can go, over every state, price and level of demand.
+pub fn Model.outcome_count(self) -> Size { @full.next_stocks.size + @reduced.next_stocks.size }
+
 // Returns the average profit of the week in which this action is taken.
 pub fn Model.profit(self, stock: Size, action: Action) -> F64 {
   @moves(action.pricing).profits[@first_states[stock] + action.order]

@@ -3,6 +3,13 @@
 import ./model { Model }
 import ./problem { Action, Pricing, to_float }
 
+// Work is counted in outcomes weighed, which is `Model.outcome_count` for each round. This much
+// takes several minutes.
+pub const max_work = 200_000_000_000
+
+// A review may take four times the rounds that the profit did, or this much work if that's more.
+const review_work = 1_000_000_000
+
 // Nearly every problem needs only a few, and the long-run profit is the best after any number.
 const max_reviews = 20
 
@@ -11,26 +18,34 @@ pub data Policy {
   rounds: Int,            // How many rounds it took for the profit to settle.
 }
 
-pub fn solve(model: Model) -> Policy {
-  claim result.actions.size == model.stocks.size
-  claim every at, stock in model.stocks {
-    model.problem.cooler.has_room(stock, result.actions[at].order)
+pub data Unsettled { rounds: Int }
+
+// It fails rather than give a policy that isn't known to be the best.
+pub fn solve(model: Model, work: Size = max_work) -> Policy {
+  claim terminates
+  claim if succeeds {
+    result.actions.size == model.stocks.size and every at, stock in model.stocks {
+      model.problem.cooler.has_room(stock, result.actions[at].order)
+    }
   }
+
+  max_rounds = work / model.outcome_count()
 
   // The best long-run profit lies between the lowest and the highest gain, and so does that of the
   // actions that are best for these values.
   best = settle(
     model,
+    max_rounds,
     (values, stock) => best_worth(model, values, stock),
     (low, high) => high - low <= tolerance(model),
-  )
+  ) else fail Unsettled { rounds: max_rounds }
 
   var actions = List.filled_by(model.stocks.size, stock => {
     choose(model, best.values, stock, tolerance(model))
   })
 
   for _ in 0..max_reviews {
-    if not review(model, edit actions, best.highest_gain) { break }
+    if not review(model, edit actions, best) { break }
   }
 
   Policy { actions, rounds: best.rounds }
@@ -40,15 +55,16 @@ pub fn solve(model: Model) -> Policy {
 // then always as good as selling them now, so the best values can count on a sale that the chosen
 // actions never make. This works out what the actions really earn, replaces each one that another
 // clearly beats, and returns whether there were any.
-fn review(model: Model, edit actions: [Action], most_profit: F64) -> Bool {
+fn review(model: Model, edit actions: [Action], best: Settled) -> Bool {
   // The actions were chosen with one tolerance for settling and one for ties. A replacement only
   // raises its stock's gain, so the long-run profit stays above `low`, and within those two.
   allowance = 2.0 * tolerance(model)
   earned = settle(
     model,
+    max(4 * best.rounds, review_work / model.outcome_count()),
     (values, stock) => worth(model, values, stock, actions[stock]),
-    (low, high) => max(high, most_profit) - low <= allowance,
-  )
+    (low, high) => max(high, best.highest_gain) - low <= allowance,
+  ) else return false
 
   // The values may be off by the tolerance for each week that they cover, which is two rounds.
   doubt = tolerance(model) * (1.0 + F64(earned.rounds) / 2.0)
@@ -77,15 +93,16 @@ data Settled {
 }
 
 // Looks further and further ahead. A stock's gain is what one more week would add to its value, and
-// `is_settled` judges the lowest and the highest of those.
+// `is_settled` judges the lowest and the highest of those. Returns none if the rounds run out.
 fn settle(
   model: Model,
+  max_rounds: Int,
   worth_of: fn([F64], Size) -> F64,
   is_settled: fn(F64, F64) -> Bool,
-) -> Settled {
-  var values = List.filled(model.stocks.size, 0.0), gains = copy values, rounds = 0
+) -> Settled? {
+  var values = List.filled(model.stocks.size, 0.0), gains = copy values
   var start = copy values, steps = 0
-  loop {
+  for rounds in 1..=max_rounds {
     var low = F64.infinity(), high = -F64.infinity()
     for stock, edit gain in gains {
       gain = worth_of(values, stock) - values[stock]
@@ -93,7 +110,6 @@ fn settle(
       high = max(high, gain)
     }
 
-    rounds += 1
     if is_settled(low, high) { return Settled { values, highest_gain: high, rounds } }
 
     // Full steps would swing forever when the best plan is a cycle, such as a wheel every other
@@ -108,6 +124,8 @@ fn settle(
 
     if steps >= stretch(rounds) { (start, steps) = (values, 0) }
   }
+
+  none
 }
 
 // Half steps suit most problems best, but take about 2n² rounds to even out a cycle of n weeks. A

@@ -42,6 +42,14 @@ test "a plan that repeats every 160 weeks settles in a few of its cycles" {
   expect policy.actions[159] == at_full_price(0)
 }
 
+test "it gives up only when the work runs out" {
+  model = Model.new(brie())
+  policy = solve(model)
+  needed = policy.rounds * model.outcome_count()
+  expect solve(model, needed) == policy
+  expect solve(model, needed - 1) fails Unsettled { .. }
+}
+
 test "a glut in its last week is marked down" {
   expect actions_for(brie()).get([20]) == Action { order: 0, pricing: :reduced }
 }
