@@ -1,7 +1,7 @@
 // The lookup card, as text.
 
 import unicode
-import ./lines { Line }
+import ./lines { Line, are_exact }
 import ./model { Model }
 import ./outlook { Outlook, years_averaged }
 import ./problem { Action, Problem }
@@ -9,6 +9,8 @@ import ./solver { Policy }
 import ./stock { Stock }
 
 pub fn text(model: Model, policy: Policy, lines: [Line], outlook: Outlook) -> Text {
+  proved require are_exact(lines, model.stocks, policy.actions)
+
   [
     instructions(model.problem),
     lookup_table(model, policy.actions, lines),
@@ -33,18 +35,41 @@ fn instructions(problem: Problem) -> Text {
 }
 
 fn lookup_table(model: Model, actions: [Action], lines: [Line]) -> Text {
+  proved require are_exact(lines, model.stocks, actions)
+
   var header = List.filled_by(model.problem.cooler.shelf_life - 1, at => "{at + 1} wk old")
   header.extend(["Order", "Price", "Waste", "Sellout"])
 
-  var rows: List<List<Text>> = [header]
-  for line in lines {
-    rows.push(cells(model.problem, model.stocks[line.first..line.end], actions[line.first]))
-  }
-
+  rows = [header] + body(model, actions, lines)
   unicode.format_table(rows, List.filled(header.size, unicode.Align.right))
 }
 
+fn body(model: Model, actions: [Action], lines: [Line]) -> List<List<Text>> {
+  proved require are_exact(lines, model.stocks, actions)
+  claim result.size == lines.size and every at, line in lines {
+    shows(result[at], model.stocks[line.first], model.stocks[line.end - 1], actions[line.first])
+  }
+
+  lines.map(line => cells(model.problem, model.stocks[line.first..line.end], actions[line.first]))
+}
+
+// Whether a row begins with the ranges that `Line.matches` goes by, and then the order.
+spec fn shows(row: [Text], least: [Size], most: [Size], action: Action) -> Bool {
+  most.size == least.size < row.size
+    and row[least.size] == "{action.order}"
+    and every age in 0..least.size {
+      if least[age] == most[age] {
+        row[age] == "{least[age]}"
+      } else {
+        row[age] == "{least[age]}-{most[age]}"
+      }
+    }
+}
+
 fn cells(problem: Problem, stocks: [Stock], action: Action) -> List<Text> {
+  proved require stocks.size > 0 and stocks[0].size == stocks[stocks.size - 1].size
+  claim shows(result, stocks[0], stocks[stocks.size - 1], action)
+
   weeks = stocks.map(stock => problem.forecast(stock, action))
   (least, most) = (stocks[0], stocks[stocks.size - 1])
   counts = List.filled_by(least.size, age => range("{least[age]}", "{most[age]}"))
