@@ -70,6 +70,7 @@ pub spec fn Cooler.is_listed_by(self, stocks: [Stock], ages: Int) -> Bool {
 // Lists each stock that a week can begin with, in increasing order, starting with the empty cooler.
 pub fn Cooler.every_stock(self) -> List<Stock> {
   claim @is_listed_by(result, @shelf_life - 1)
+  claim result.size > 0 and result[0].sum() == 0
 
   var stocks: List<Stock> = [[]]
   for ages in 0..@shelf_life - 1 {
@@ -85,6 +86,7 @@ pub fn Cooler.every_stock(self) -> List<Stock> {
 fn Cooler.with_older_wedges(self, stocks: [Stock]) -> List<Stock> {
   proved require stocks.size > 0 and @is_listed_by(stocks, stocks[0].size)
   claim @is_listed_by(result, stocks[0].size + 1)
+  claim result.size > 0 and result[0] == stocks[0] + [0]
 
   spec ages = stocks[0].size
   var extended = List<Stock>()

@@ -1,10 +1,8 @@
 import ./samples { brie, offer }
 
 fn outcomes(model: Model, stock: Stock, action: Action) -> List<(Stock, F64)> {
-  var found = List<(Stock, F64)>()
   at = model.stocks.find(stock) else panic("the cooler can hold it")
-  model.each_outcome(at, action, (next, chance) => found.push((model.stocks[next], chance)))
-  found
+  model.outcomes(at, action).map(((next, chance)) => (model.stocks[next], chance))
 }
 
 test "the tables say what a week earns and leaves" {

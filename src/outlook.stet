@@ -19,6 +19,8 @@ pub data Outlook {
 }
 
 pub fn long_run(model: Model, actions: [Action]) -> Outlook {
+  proved require model.allows_all(actions)
+
   (shares, is_settled) = shares_of_weeks(model, actions)
   var outlook = Outlook { is_settled }
   for stock, share in shares {
@@ -37,6 +39,8 @@ pub fn long_run(model: Model, actions: [Action]) -> Outlook {
 
 // Returns the share of weeks that begin with each stock, and whether those shares settled.
 fn shares_of_weeks(model: Model, actions: [Action]) -> (List<F64>, Bool) {
+  proved require model.allows_all(actions)
+
   reached = reached_stocks(model, actions)
   var shares = List.filled(model.stocks.size, 0.0), week_later = copy shares, averages = copy shares
   shares[0] = 1.0
@@ -66,6 +70,9 @@ fn shares_of_weeks(model: Model, actions: [Action]) -> (List<F64>, Bool) {
 
 // A good policy only ever leads to a small part of the stocks that the cooler can hold.
 fn reached_stocks(model: Model, actions: [Action]) -> List<Size> {
+  proved require model.allows_all(actions)
+  claim every stock in result { stock < actions.size }
+
   var reached = Set<Size>(), waiting: List<Size> = [0]
   while waiting.pop() is some(stock) {
     if reached.has(stock) { continue }

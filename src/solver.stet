@@ -56,6 +56,9 @@ pub fn solve(model: Model, work: Size = max_work) -> Policy {
 // actions never make. This works out what the actions really earn, replaces each one that another
 // clearly beats, and returns whether there were any.
 fn review(model: Model, edit actions: [Action], best: Settled) -> Bool {
+  proved require model.allows_all(actions)
+  claim model.allows_all(actions)
+
   // The actions were chosen with one tolerance for settling and one for ties. A replacement only
   // raises its stock's gain, so the long-run profit stays above `low`, and within those two.
   allowance = 2.0 * tolerance(model)
@@ -136,12 +139,16 @@ fn stretch(rounds: Int) -> Int {
 
 // Returns this week's profit plus the value of what's left for next week.
 fn worth(model: Model, values: [F64], stock: Size, action: Action) -> F64 {
+  proved require model.allows(stock, action)
+
   var total = model.profit(stock, action)
   model.each_outcome(stock, action, (next, chance) => total += chance * values[next])
   total
 }
 
 fn best_worth(model: Model, values: [F64], stock: Size) -> F64 {
+  proved require stock < model.stocks.size
+
   var best = -F64.infinity()
   for order in 0..=model.rooms[stock] {
     for pricing in Pricing.all {
@@ -155,6 +162,7 @@ fn best_worth(model: Model, values: [F64], stock: Size) -> F64 {
 // Among actions within the margin of the best, it takes the smallest order, and then the full
 // price.
 fn choose(model: Model, values: [F64], stock: Size, margin: F64) -> Action {
+  proved require stock < model.stocks.size
   claim model.problem.cooler.has_room(model.stocks[stock], result.order)
 
   good_enough = best_worth(model, values, stock) - margin
