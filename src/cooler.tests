@@ -38,6 +38,12 @@ test "the count of states is the number of stocks and orders that fit together" 
   expect cooler.state_count() == cooler.every_stock().sum(stock => cooler.room(stock) + 1)
 }
 
+test "so it is with many wheels, many wedges or the longest shelf life" {
+  (wheels, wedges_per_wheel, shelf_life) = each((700, 1, 2), (4, 1000, 4), (2, 3, 52))
+  cooler = Cooler { wheels, wedges_per_wheel, shelf_life }
+  expect cooler.state_count() == cooler.every_stock().sum(stock => cooler.room(stock) + 1)
+}
+
 test "a count is only missing if it's far beyond solving" {
   expect Cooler { wheels: 10, wedges_per_wheel: 1, shelf_life: 52 }.state_count() == 107_518_933_731
   expect Cooler { wheels: 1_000_000, wedges_per_wheel: 1, shelf_life: 52 }.state_count() is none

@@ -79,9 +79,10 @@ spec fn Moves.has_week(
 
 // This is the only way to get a Model, and solving needs one.
 pub fn Model.new(problem: Problem) -> Model {
-  claim succeeds == (problem.cooler.state_count() is some(count) and count <= max_states)
+  claim succeeds == (problem.cooler.states() <= max_states)
   claim if fails { Cooler.every_stock never called }
   claim if succeeds { result.problem == problem }
+  claim if succeeds { states_in(result.rooms) == problem.cooler.states() }
 
   count = problem.cooler.state_count()
   if (count else fail TooManyStates { count }) > max_states { fail TooManyStates { count } }
@@ -234,6 +235,18 @@ pub fn Model.outcomes(self, stock: Size, action: Action) -> List<(Size, F64)> {
   }
 
   var outcomes = List<(Size, F64)>()
+  spec moves = @moves(action.pricing)
+  spec state = @first_states[stock] + action.order
+
+  // The model's claims, for just this week.
+  prove moves.has_week(@problem, @stocks, state, @stocks[stock], action)
   @each_outcome(stock, action, (next, chance) => outcomes.push((next, chance)))
+
+  // What was passed on is that week's part of the tables.
+  prove outcomes.size == moves.chances.size and every at, chance in moves.chances {
+    outcomes[at].0 == moves.next_stocks[state * moves.chances.size + at]
+      and identical(outcomes[at].1, chance)
+  }
+
   outcomes
 }
