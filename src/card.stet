@@ -11,6 +11,7 @@ import ./stock { Stock }
 pub fn text(model: Model, policy: Policy, lines: [Line], outlook: Outlook) -> Text {
   proved require are_exact(lines, model.stocks, policy.actions)
   proved require model.allows_all(policy.actions)
+  claim terminates
 
   [
     instructions(model.problem),

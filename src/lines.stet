@@ -78,6 +78,7 @@ pub fn one_for_each(stocks: [Stock]) -> List<Line> {
 
 pub fn merged(stocks: [Stock], actions: [Action]) -> List<Line> {
   require actions.size == stocks.size
+  claim terminates
   claim are_exact(result, stocks, actions)
 
   var lines = List<Line>(), first = 0

@@ -79,6 +79,7 @@ spec fn Moves.has_week(
 
 // This is the only way to get a Model, and solving needs one.
 pub fn Model.new(problem: Problem) -> Model {
+  claim terminates
   claim succeeds == (problem.cooler.states() <= max_states)
   claim if fails { Cooler.every_stock never called }
   claim if succeeds { result.problem == problem }

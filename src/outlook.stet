@@ -20,6 +20,7 @@ pub data Outlook {
 
 pub fn long_run(model: Model, actions: [Action]) -> Outlook {
   proved require model.allows_all(actions)
+  claim terminates
 
   (shares, is_settled) = shares_of_weeks(model, actions)
   var outlook = Outlook { is_settled }
@@ -73,12 +74,17 @@ fn reached_stocks(model: Model, actions: [Action]) -> List<Size> {
   proved require model.allows_all(actions)
   claim every stock in result { stock < actions.size }
 
-  var reached = Set<Size>(), waiting: List<Size> = [0]
+  var is_reached = List.filled(actions.size, false)
+  var reached = List<Size>()
+  var waiting: List<Size> = [0]
   while waiting.pop() is some(stock) {
-    if reached.has(stock) { continue }
-    reached.add(stock)
+    decreases (is_reached.count(is_done => not is_done), waiting.size)
+
+    if is_reached[stock] { continue }
+    is_reached[stock] = true
+    reached.push(stock)
     model.each_outcome(stock, actions[stock], (next, _) => waiting.push(next))
   }
 
-  reached.keys()
+  reached
 }
