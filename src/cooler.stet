@@ -130,8 +130,6 @@ fn Cooler.with_older_wedges(self, stocks: [Stock]) -> List<Stock> {
       extended.size > 0 and extended[0] == stocks[0] + [0]
     }
 
-    invariant extended.sum(stock => @states_from(stock))
-      == stocks[..at].sum(stock => @states_from(stock))
     invariant every stock in extended { stock.size == ages + 1 and @can_begin_with(stock) }
     invariant every stock in extended { stocks[..at].has(stock[..ages]) }
     invariant every stock: Stock {
@@ -145,17 +143,9 @@ fn Cooler.with_older_wedges(self, stocks: [Stock]) -> List<Stock> {
 
   prove every stock: Stock {
     if stock.size == ages + 1 and @can_begin_with(stock) { stocks.has(stock[..ages]) }
-  } by {
-    younger_part_fits(self, stock)
   }
 
   extended
-}
-
-proof fn younger_part_fits(cooler: Cooler, stock: Stock) {
-  claim if stock.size > 0 and cooler.can_begin_with(stock) {
-    cooler.can_begin_with(stock[..stock.size - 1])
-  }
 }
 
 spec fn Cooler.is_extension(self, stock: [Size], younger: [Size]) -> Bool {
@@ -200,11 +190,9 @@ proof fn cut_shows_in_total(cooler: Cooler, stock: [Size]) {
 
   if stock.last() is some(oldest) {
     younger = stock[..stock.size - 1]
-    prove stock.sum() == younger.sum() + oldest
     cut_shows_in_total(cooler, younger)
     if oldest > 0 {
       prove every wedges in younger { wedges % cooler.wedges_per_wheel == 0 }
-      counting.whole_wheels_leave_no_spare(younger.sum(), oldest, cooler.wedges_per_wheel)
     }
   }
 }

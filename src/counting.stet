@@ -55,18 +55,6 @@ pub proof fn one_more_age(counts: [Int], wedges_per_wheel: Int, ages: Int) {
   if space > 0 {
     one_more_age(counts[1..], wedges_per_wheel, ages)
     prove counts.sum() == counts[0] + counts[1..].sum()
-    if spare == 0 {
-      prove (space - 1) / wedges_per_wheel == places - 1
-      prove (space - 1) % wedges_per_wheel == wedges_per_wheel - 1
-      prove spreads(places, ages + 2) == spreads(places, ages + 1) + spreads(places - 1, ages + 2)
-    } else {
-      prove (space - 1) / wedges_per_wheel == places
-      prove (space - 1) % wedges_per_wheel == spare - 1
-    }
+    if spare == 0 { prove (space - 1) / wedges_per_wheel == places - 1 }
   }
-}
-
-pub proof fn whole_wheels_leave_no_spare(whole: Int, more: Int, wedges_per_wheel: Int) {
-  require whole >= 0, more >= 0, wedges_per_wheel > 0, whole % wedges_per_wheel == 0
-  claim (whole + more) % wedges_per_wheel == more % wedges_per_wheel
 }

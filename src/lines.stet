@@ -105,13 +105,13 @@ fn longest_line(stocks: [Stock], actions: [Action], first: Size) -> Line {
   var next = copy stocks[first]
   next[age] += 1
   while end < stocks.size and actions[end] == actions[first] and stocks[end] == next {
-    invariant has_more(next, stocks[first], age, end - first)
     invariant every at in first..end { has_more(stocks[at], stocks[first], age, at - first) }
 
     next[age] += 1
     end += 1
   }
 
+  // A stock within the ranges is the one that's as far down the line as it has extra wedges.
   prove every stock: Stock {
     if is_between(stock, stocks[first], stocks[end - 1]) { stocks[first..end].has(stock) }
   } by {

@@ -144,13 +144,10 @@ fn tabulate(
   var moves = Moves { chances: levels.map(level => level.chance()), profits: [], next_stocks: [] }
   for at, stock in stocks {
     invariant moves.profits.size == states_in(rooms[..at])
-    invariant moves.next_stocks.size == moves.profits.size * levels.size
     invariant moves.has_weeks(problem, pricing, stocks, first_states, at)
 
     for order in 0..rooms[at] + 1 {
       invariant moves.profits.size == first_states[at] + order
-      invariant moves.next_stocks.size == moves.profits.size * levels.size
-      invariant moves.has_weeks(problem, pricing, stocks, first_states, at)
       invariant every less in 0..order {
         moves.has_week(problem, stocks, first_states[at] + less, stock, Action {
           order: less,
