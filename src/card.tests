@@ -214,6 +214,15 @@ test "averages that never settle are those of the second thousand years" {
   expect_printed_averages(drifting())
 }
 
+// By hand: an average week sells 2.9999 wedges, each for 40,000 more than it cost. The first
+// thousand years earn less, since they pay for the spare wedges.
+test "averages that never settle leave out the years of warming up" {
+  (full, reduced) = (offer(60_000, "2:0.01,3:99.99"), offer(20_000, "7:100"))
+  card = card_for(Problem { ..drifting(), wheel_cost: 120_000, full, reduced }, is_merged: true)
+  expect card.contains("taken over 1,000 years")
+  expect long_run_figure(card, "Profit") == 119_996.0
+}
+
 fn expect_printed_averages(problem: Problem) {
   card = card_for(problem, is_merged: true)
   rows = read_rows(card)
