@@ -9,6 +9,9 @@
   picked the freshest, there would be more waste than the card says.
 - **Is it a sellout when the last customer gets the last wedge?** Here it isn't. A sellout is a week
   in which somebody wanted a wedge and there was none.
+- **What if the profit won't settle?** The spec says to run until it does, which can take hours when
+  demand varies by a sliver of a large wheel. Here the solver gives up and prints no card, since the
+  card that it has so far might not be the best.
 
 ## Rules that must always hold
 1. I'm only told to order whole wheels, and never more than my cooler has room for.
@@ -34,7 +37,8 @@
 - In a tie, the smaller order wins, and then the full price. But a gain isn't put off forever just
   because next week would do as well. A line is changed if doing something else once would earn
   clearly more, which is two ten-thousandths of the full price for each week that it takes to tell.
-  That check has about a second, or four times the solver's rounds, and otherwise the lines stand.
+  The lines are checked up to 20 times. Each check gets about a second, or four times the solver's
+  rounds if that's more. If it can't tell by then, the lines stand, and rule 6 still holds.
 - The solver gives up after weighing 200 billion outcomes. A round weighs one for each state and each
   level of demand at either price.
 - If the card's long-run averages haven't settled after 2,000 years of weeks, they're taken over the

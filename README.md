@@ -57,24 +57,42 @@ range under Waste or Sellout runs from the lowest to the highest for that line's
 It exits with 1 if the problem has over 250,000 states, 2 for a mistake in the options, 3 if the
 card couldn't be written, and 4 if the profit wouldn't settle. A problem at that limit usually takes
 a few seconds. It can take minutes if two plans earn almost the same, or if demand varies by only a
-sliver of a wheel, and after about ten it gives up. NOTES.md has what it assumes about the stall.
+sliver of a wheel, and it gives up after roughly 5 to 15 minutes. NOTES.md has what it
+assumes about the stall.
 
 ## What's proved, and what's tested
 Proved, for every input:
-- The solver gives each listed stock one action, whose order is whole wheels that fit beside it.
-- The list has every stock that fits with only its oldest wheel cut, each exactly once. From any of
-  them, no order that fits and no demand leads to a stock that's off the list.
-- In a week, the oldest wedges sell first, and no more than there are. The rest grow a week older,
+- **Orders.** Unless it gives up, the solver gives each listed stock one action, whose order is whole
+  wheels that fit beside it.
+- **Stocks.** The list has every stock that fits with only its oldest wheel cut, each exactly once,
+  and the empty cooler first. From any of them, no order that fits and no demand leads off the list.
+- **A week.** The oldest wedges sell first, and no more than there are. The rest grow a week older,
   and those in their last week are thrown out and not carried over. None appears or vanishes.
-- A problem is refused just when its count of states is over the limit or too large to work out, and
-  before any stock is listed. That the count is right is only tested.
-- Each listed stock belongs to one line, and the stocks that share a line have the same action.
-  Printing those lines and their ranges is only tested.
+- **The solver's tables.** For each stock, each order that fits and each price, they give the stock
+  that such a week leaves at each level of demand. They're never read for an order that doesn't fit.
+  Their chances and profits are the ones worked out for that same week. Working those out is only
+  tested.
+- **Refusal.** A problem is refused as too large just when it has over 250,000 pairs of a stock and
+  an order that fits, and before any stock is listed.
+- **Lines.** A stock that the cooler can hold falls within the ranges of exactly one line, and any
+  other stock within none. That line's cells have those ranges and that stock's order. Its other
+  cells, and laying them all out as a page, are only tested.
+- **Ending.** Listing the stocks, solving, averaging, merging the lines and making the card's text
+  all end. The solver ends because it has a limit on its work. That the profit settles within the
+  limit isn't proved, and isn't true of every problem.
 
-Only tested, against a separate model that follows each wedge through small generated problems:
-- No plan earns more than the card's, beyond the tolerance in NOTES.md.
-- The printed card has exactly one line for each stock that can come up, with an order that fits.
-- Its profit, waste and sellouts, for a week and in the long run, are what following it gives. That
-  covers the solver's tables and all of the floating-point arithmetic.
+The proofs are about runs that don't panic or run out of memory. Indexes and overflow are guarded at
+run time. Options are checked as they're read, and every run checks that the profit has settled
+before it prints a card.
 
-Options are checked as they're read. Scripts in test/ run the built program, up to the limit.
+Only tested, against a separate model that follows each wedge. The generated problems have cents, odds
+down to 0.01%, and up to 12 wedges, 8 wheels or 8 weeks. This covers the floating-point arithmetic:
+- From any stock, no plan earns more a week than the card's, beyond the tolerance in NOTES.md.
+- On no line, however seldom it comes up, would another order or price earn clearly more, if she
+  followed the card afterward. A large problem may cut short the check that sees to this (NOTES.md).
+- A line's price is right, and its Waste and Sellout run from the lowest of its stocks' figures to
+  the highest, and no further.
+- The long-run profit, waste and sellouts are what following the card gives.
+
+Scripts in test/ run the built program, up to the limit on states, and on a plan that repeats only
+every 1,000 weeks.
