@@ -62,6 +62,14 @@ test "spare wedges are sold now, though next week would do as well" {
   expect actions_for(problem).get([3]) == Action { order: 1, pricing: :reduced }
 }
 
+// Customers take whole wheels' worth, so the 5 odd wedges only ever sell in a week that runs short.
+test "spare wedges are sold however large the cooler is" {
+  cooler = Cooler { wheels: each(8, 249), wedges_per_wheel: 8, shelf_life: 2 }
+  full = offer(7, "24:1,32:98,40:1")
+  reduced = offer(5, "22:10,23:10,24:10,25:10,26:10,27:10,28:10,29:10,30:10,31:10")
+  expect actions_for(Problem { cooler, wheel_cost: 28, full, reduced }).get([5]) == at_full_price(3)
+}
+
 test "cheese that costs more than it sells for is never ordered" {
   expect actions_for(Problem { ..brie(), wheel_cost: 57 }).all((_, action) => action.order == 0)
 }
