@@ -4,7 +4,7 @@ import ./cooler { Cooler }
 import ./lines
 import ./outlook
 import ./plain { Outcome, Stall }
-import ./samples { Small, brie, drifting, is_near, offer, varied }
+import ./samples { Small, brie, by_the_wheel, drifting, is_near, offer, varied }
 import ./solver
 import ./stock { Stock }
 
@@ -191,6 +191,15 @@ test "no line is poor when it takes a rare week to use the spare wedges" {
   cooler = Cooler { wheels: 4, wedges_per_wheel: 12, shelf_life: 3 }
   full = offer(0.11, each("11:0.02,18:99.98", "14:99.93,16:0.07"))
   expect_no_poor_line(Problem { cooler, wheel_cost: 1.19, full, reduced: offer(0.08, "40:100") })
+}
+
+// The plain model can't list so large a cooler, so it judges the stocks that fit in a small one.
+test "no line is poor when the cooler has far more room than she needs" (seed: u32) {
+  problem = by_the_wheel(seed)
+  roomy = Problem { ..problem, cooler: Cooler { ..problem.cooler, wheels: 200 } }
+  rows = read_rows(card_for(roomy, is_merged: true))
+  stall = Stall.new(problem, has_surprises: true)
+  expect stall.improvement(stock => look_up(rows, stock), allowance(problem)) == none
 }
 
 test "the plain model notices a glut that isn't marked down, though the average is as good" {

@@ -101,4 +101,18 @@ fn uneven_demand(edit rng: random.Rng, busiest: Int) -> Demand {
   Demand.of(levels) else panic("the last level takes what's left")
 }
 
+// At the full price, customers take whole wheels' worth, and nearly always the same number. So it
+// takes hundreds of weeks to tell what odd wedges are worth. The cooler has room for any week.
+pub fn by_the_wheel(seed: u32) -> Problem {
+  var rng = random.new(seed)
+  (wedges, wheels, rare) = (rng.between(6, 12), rng.between(4, 5), rng.between(1, 2))
+  usual = wedges * wheels
+  Problem {
+    cooler: Cooler { wheels: 8, wedges_per_wheel: wedges, shelf_life: 2 },
+    wheel_cost: Cents.units(wedges * rng.between(200, 450)),
+    full: offer(7, "{usual - wedges}:{rare},{usual}:{100 - 2 * rare},{usual + wedges}:{rare}"),
+    reduced: offer(5, List.filled_by(10, fewer => "{usual - fewer}:10").join(",")),
+  }
+}
+
 pub fn is_near(a: F64, b: F64, within: F64 = 1e-9) -> Bool { (a - b).abs() <= within }
