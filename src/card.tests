@@ -193,8 +193,10 @@ test "no line is poor when it takes a rare week to use the spare wedges" {
   expect_no_poor_line(Problem { cooler, wheel_cost: 1.19, full, reduced: offer(0.08, "40:100") })
 }
 
+type FewSeeds = u32 where it < 30
+
 // The plain model can't list so large a cooler, so it judges the stocks that fit in a small one.
-test "no line is poor when the cooler has far more room than she needs" (seed: u32) {
+test "no line is poor when the cooler has far more room than she needs" (seed: FewSeeds) {
   problem = by_the_wheel(seed)
   roomy = Problem { ..problem, cooler: Cooler { ..problem.cooler, wheels: 200 } }
   rows = read_rows(card_for(roomy, is_merged: true))

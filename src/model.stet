@@ -195,6 +195,11 @@ fn Model.moves(self, pricing: Pricing) -> read Moves {
 // Counts the ways that a week can go, over every state, price and level of demand.
 pub fn Model.outcome_count(self) -> Size { @full.next_stocks.size + @reduced.next_stocks.size }
 
+// The same, for a plan that takes just one action at each stock.
+pub fn Model.outcome_count_of(self, actions: [Action]) -> Int {
+  actions.sum(action => @moves(action.pricing).chances.size)
+}
+
 // Any other action would read another stock's part of the tables.
 pub spec fn Model.allows(self, stock: Int, action: Action) -> Bool {
   0 <= stock < @stocks.size and @problem.cooler.has_room(@stocks[stock], action.order)

@@ -64,7 +64,7 @@ fn review(model: Model, edit actions: [Action], best: Settled) -> Bool {
   allowance = 2.0 * tolerance(model)
   earned = settle(
     model,
-    max(4 * best.rounds, review_work / model.outcome_count()),
+    max(4 * best.rounds, review_work / model.outcome_count_of(actions)),
     (values, stock) => worth(model, values, stock, actions[stock]),
     (low, high) => max(high, best.highest_gain) - low <= allowance,
   ) else return false
