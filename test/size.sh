@@ -30,3 +30,11 @@ solve 8 1 249999 1
 odds=$(awk 'BEGIN { for (n = 0; n < 100; n++) printf "%s%d:1", n ? "," : "", n }')
 busier=$(awk 'BEGIN { for (n = 20; n < 120; n++) printf "%s%d:1", (n > 20 ? "," : ""), n }')
 solve 19 8 8 122247
+
+# With the most levels that the odds can list, the tables would fill 20 GB. That's refused at once.
+odds=$(awk 'BEGIN { for (n = 0; n < 10000; n++) printf "%s%d:0.01", n ? "," : "", n }')
+code=0
+timeout 10 "$PROGRAM" --wedges-per-wheel 249998 --shelf-life 2 --cooler 1 --wheel-cost 28 \
+  --price 7 --demand "$odds" --markdown-price 5 --markdown-demand "$odds" > card 2> err || code=$?
+[ "$code" = 1 ] || { echo "10,000 levels: exit code $code, not 1"; exit 1; }
+[ ! -s card ]
