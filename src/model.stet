@@ -27,6 +27,8 @@ pub type Model {
   // For every stock and every order that fits, the tables say what that week does.
   claim @full.has_weeks(@problem, :full, @stocks, @first_states, @stocks.size)
   claim @reduced.has_weeks(@problem, :reduced, @stocks, @first_states, @stocks.size)
+  // Whatever is entered, these take up at most a gigabyte.
+  claim @full.next_stocks.size + @reduced.next_stocks.size <= 250_000_000
 
 // What a week at one of the two prices does to each state.
 type Moves {
