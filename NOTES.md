@@ -12,13 +12,17 @@
 - **What if the profit won't settle?** The spec says to run until it does, which can take hours when
   demand varies by a sliver of a large wheel. Here the solver gives up and prints no card, since the
   card that it has so far might not be the best.
+- **May a problem be refused for its levels of demand?** The spec only refuses too many states. But
+  memory grows with the states times the levels, up to 20 GB, so here that's limited to 250 million,
+  which takes about 1 GB. Up to 500 levels at each price always fit.
 
 ## Rules that must always hold
 1. I'm only told to order whole wheels, and never more than my cooler has room for.
 2. Whatever stock I end up with, the card has exactly one line for it.
 3. A wedge that's past its shelf life is never counted as one that I can sell.
 4. Every wedge is sold, thrown out or still in the cooler. None appears or vanishes.
-5. A problem with too many states is refused before any solving begins.
+5. A problem with too many states, or too many levels of demand for its states, is refused before
+   any solving begins.
 6. No other way of ordering and marking down earns more in the long run than the card's.
 7. The profit, waste and sellouts on the card are what I'd average by following it.
 8. I'm never left waiting forever. If the profit won't settle, I'm told so, and get no card.

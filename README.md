@@ -54,10 +54,11 @@ With 8 wedges from last week and 12 from the week before, she orders nothing and
 range under Waste or Sellout runs from the lowest to the highest for that line's stocks. Add
 `--every-stock` to give each stock its own line and figures.
 
-It exits with 1 if the problem has over 250,000 states, 2 for a mistake in the options, 3 if the
-card couldn't be written, and 4 if the profit wouldn't settle. A problem at that limit usually takes
-a few seconds. It can take minutes if two plans earn almost the same, or if demand varies by only a
-sliver of a wheel, and it gives up after roughly 5 to 15 minutes. NOTES.md has what it
+It exits with 1 if the problem is too large, 2 for a mistake in the options, 3 if the card couldn't
+be written, and 4 if the profit wouldn't settle. A problem can have 250,000 states, and with that
+many, 1,000 levels of demand between its two prices. With a few levels, it then usually takes a few
+seconds. It can take minutes with hundreds, or if two plans earn almost the same, or if demand varies
+by only a sliver of a wheel. The solver gives up after roughly 5 to 15 minutes. NOTES.md has what it
 assumes about the stall.
 
 ## What's proved, and what's tested
@@ -73,7 +74,8 @@ Proved, for every input:
   Their chances and profits are the ones worked out for that same week. Working those out is only
   tested.
 - **Refusal.** A problem is refused as too large just when it has over 250,000 pairs of a stock and
-  an order that fits, and before any stock is listed.
+  an order that fits, or those times its levels of demand come to over 250 million. That's before any
+  stock is listed. The tables of an accepted problem hold no more outcomes than that.
 - **Lines.** A stock that the cooler can hold falls within the ranges of exactly one line, and any
   other stock within none. That line's cells have those ranges and that stock's order. Its other
   cells, and laying them all out as a page, are only tested.

@@ -6,7 +6,7 @@ import ./card
 import ./cooler { Cooler, Quantity, ShelfLife }
 import ./demand { Demand }
 import ./lines
-import ./model { Model, TooManyStates, max_states }
+import ./model { Model, TooManyLevels, TooManyStates, max_outcomes, max_states }
 import ./outlook
 import ./problem { Money, Offer, Problem }
 import ./solver
@@ -47,11 +47,22 @@ fn Options.problem(self) -> Problem {
   }
 }
 
-fn refuse(refusal: TooManyStates) -> u8 {
+fn refuse_states(refusal: TooManyStates) -> u8 {
   count = refusal.count.map(states => states.with_commas()) else "too many to count"
   io.print_error(
     "cheese-card: too many stock states ({count}, and the limit is {max_states.with_commas()}).\n"
       + "Try a smaller --cooler, a shorter --shelf-life or fewer --wedges-per-wheel."
+  )
+
+  1
+}
+
+fn refuse_levels(refusal: TooManyLevels) -> u8 {
+  (levels, states) = (refusal.levels.with_commas(), refusal.states.with_commas())
+  limit = (max_outcomes / refusal.states).with_commas()
+  io.print_error(
+    "cheese-card: too many levels of demand ({levels}, and the limit for {states} states is {limit}).\n"
+      + "Try fewer levels in --demand and --markdown-demand, or a smaller --cooler."
   )
 
   1
@@ -70,7 +81,13 @@ fn main() -> u8 { run(solver.max_work) }
 
 fn run(max_work: Size) -> u8 {
   options = cli.read<Options>("cheese-card") catch e { return cli.report(e) }
-  model = Model.new(options.problem()) catch e { return refuse(e) }
+  model = Model.new(options.problem()) catch e {
+    return match e {
+      TooManyStates(refusal) => refuse_states(refusal)
+      TooManyLevels(refusal) => refuse_levels(refusal)
+    }
+  }
+
   policy = solver.solve(model, max_work) catch e { return give_up(e) }
   shown = if options.every_stock {
     lines.one_for_each(model.stocks)

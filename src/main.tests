@@ -87,6 +87,19 @@ test "too many states are refused, with no card" with scenarios {
   })
 }
 
+test "one level of demand too many for the states is refused, with no card" with scenarios {
+  odds = List.filled_by(1000, wedges => "{wedges}:0.1").join(",")
+  with_tool(() => {
+    expect run_command("{tiny} --shelf-life 1 --cooler 249999 --demand {odds}") == CommandResult {
+      exit_code: 1,
+      stderr: "cheese-card: too many levels of demand (1,001, and the limit for 250,000 states is 1,000).\n"
+        + "Try fewer levels in --demand and --markdown-demand, or a smaller --cooler.\n",
+    }
+
+    expect run_command("{tiny} --demand {odds}").exit_code == 0
+  })
+}
+
 // The tiny problem has 9 states and 3 levels of demand, and settles in round 24.
 fn hurried_main() -> u8 { run(9 * 3 * 23) }
 

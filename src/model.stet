@@ -6,8 +6,15 @@ import ./stock { Stock, play_week }
 
 pub const max_states = 250_000
 
+// The tables have an outcome for each state at each level of demand. This allows 500 levels at each
+// price with the most states, and more with fewer.
+pub const max_outcomes = 250_000_000
+
 // `count` is none if there are too many to count.
 pub data TooManyStates { count: Int? }
+
+// `levels` counts those of both prices.
+pub data TooManyLevels { levels: Int, states: Int }
 
 // Stocks are numbered by their place in `stocks`, where the empty cooler comes first.
 pub type Model {
@@ -82,20 +89,31 @@ spec fn Moves.has_week(
 // This is the only way to get a Model, and solving needs one.
 pub fn Model.new(problem: Problem) -> Model {
   claim terminates
-  claim succeeds == (problem.cooler.states() <= max_states)
+  spec listed = problem.full.demand.levels.size + problem.reduced.demand.levels.size
+  claim succeeds
+    == (problem.cooler.states() <= 250_000 and problem.cooler.states() * listed <= 250_000_000)
   claim if fails { Cooler.every_stock never called }
   claim if succeeds { result.problem == problem }
   claim if succeeds { states_in(result.rooms) == problem.cooler.states() }
 
   count = problem.cooler.state_count()
-  if (count else fail TooManyStates { count }) > max_states { fail TooManyStates { count } }
+  states = count else fail TooManyStates { count }
+  if states > max_states { fail TooManyStates { count } }
+
+  levels = problem.full.demand.levels.size + problem.reduced.demand.levels.size
+  if states * levels > max_outcomes { fail TooManyLevels { levels, states } }
 
   stocks = problem.cooler.every_stock()
   rooms = stocks.map(stock => problem.cooler.room(stock))
+  prove states_in(rooms) == states by {
+    prove rooms.map(room => room + 1) == stocks.map(stock => problem.cooler.order_count(stock))
+  }
+
   numbers = number_each(stocks)
   first_states = number_states(rooms)
   full = tabulate(problem, :full, stocks, numbers, rooms, first_states)
   reduced = tabulate(problem, :reduced, stocks, numbers, rooms, first_states)
+  prove full.next_stocks.size + reduced.next_stocks.size == states * levels
   Model { problem, stocks, rooms, first_states, full, reduced }
 }
 
@@ -141,6 +159,7 @@ fn tabulate(
   }
 
   claim result.has_weeks(problem, pricing, stocks, first_states, stocks.size)
+  claim result.next_stocks.size == states_in(rooms) * problem.offer(pricing).demand.levels.size
 
   levels = problem.offer(pricing).demand.levels
   var moves = Moves { chances: levels.map(level => level.chance()), profits: [], next_stocks: [] }
