@@ -218,8 +218,10 @@ pub fn Model.outcome_count(self) -> Size { @full.next_stocks.size + @reduced.nex
 
 // The same, for a plan that takes just one action at each stock.
 pub fn Model.outcome_count_of(self, actions: [Action]) -> Int {
-  actions.sum(action => @moves(action.pricing).chances.size)
+  actions.sum(action => @level_count(action.pricing))
 }
+
+pub fn Model.level_count(self, pricing: Pricing) -> Size { @moves(pricing).chances.size }
 
 // Any other action would read another stock's part of the tables.
 pub spec fn Model.allows(self, stock: Int, action: Action) -> Bool {

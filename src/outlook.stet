@@ -11,6 +11,9 @@ const settled_change = 1e-11
 // run of bad weeks. Such a policy is judged by this many years, after as many to warm up.
 pub const years_averaged = 1000
 
+// The most outcomes that averaging may weigh, which takes a minute or two.
+const max_work = 60_000_000_000
+
 pub data Outlook {
   week: Forecast = Forecast {},  // The average week.
   wheels: F64 = 0.0,             // Wheels ordered per week.
@@ -48,12 +51,17 @@ fn shares_of_weeks(model: Model, actions: [Action]) -> (List<F64>, Bool) {
 
   // As in the solver, each round takes half a step, so that a cycle doesn't swing forever.
   rounds = years_averaged * 52 * 2
+  spec var weighed = 0
   for round in 0..2 * rounds {
     for stock in reached {
+      spec weighed += model.level_count(actions[stock].pricing)
       model.each_outcome(stock, actions[stock], (next, chance) => {
         week_later[next] += shares[stock] * chance
       })
     }
+
+    // She never waits for more work than the limit.
+    prove weighed <= max_work
 
     var change = 0.0
     for stock in reached {
