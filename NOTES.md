@@ -46,7 +46,9 @@
 - The solver gives up after weighing 200 billion outcomes. A round weighs one for each state and each
   level of demand at either price.
 - If the card's long-run averages haven't settled after 2,000 years of weeks, they're taken over the
-  last 1,000, and the card says so. That doesn't affect its orders or markdowns.
+  last 1,000, and the card says so. If that would weigh over 60 billion outcomes, both spans are
+  shorter. A plan that repeats only after hundreds of weeks is treated the same way, and its profit
+  can then be off by cents. None of this affects the card's orders or markdowns.
 - The markdown price has to be below the full price. Amounts and percentages have up to two decimal
   places, and a level of demand can't be listed twice.
 - The spec gives no ranges. A shelf life can be up to 52 weeks, since the card has a column for each

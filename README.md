@@ -81,7 +81,8 @@ Proved, for every input:
   cells, and laying them all out as a page, are only tested.
 - **Ending.** Listing the stocks, solving, averaging, merging the lines and making the card's text
   all end. The solver ends because it has a limit on its work. That the profit settles within the
-  limit isn't proved, and isn't true of every problem.
+  limit isn't proved, and isn't true of every problem. The rounds of averaging keep to a limit of
+  their own. Ending says nothing more about how long a run takes.
 
 The proofs are about runs that don't panic or run out of memory. Indexes and overflow are guarded at
 run time. Options are checked as they're read, and every run checks that the profit has settled

@@ -3,7 +3,7 @@
 import unicode
 import ./lines { Line, are_exact }
 import ./model { Model }
-import ./outlook { Outlook, years_averaged }
+import ./outlook { Outlook }
 import ./problem { Action, Problem }
 import ./solver { Policy }
 import ./stock { Stock }
@@ -129,10 +129,9 @@ fn footer(model: Model, policy: Policy, outlook: Outlook) -> Text {
     notes.add("At these prices and odds, it doesn't pay to start stocking this cheese.\n")
   }
 
-  if not outlook.is_settled {
-    notes.add(
-      "These averages still drift slowly, so they're taken over {years_averaged.with_commas()} years.\n"
-    )
+  if outlook.years_averaged is some(count) {
+    years = count.with_noun("year", "years")
+    notes.add("These averages still drift slowly, so they're taken over {years}.\n")
   }
 
   stocks = model.stocks.size.with_noun("stock", "stocks")

@@ -234,6 +234,21 @@ test "averages that never settle leave out the years of warming up" {
   expect long_run_figure(card, "Profit") == 119_996.0
 }
 
+test "averages that would take too long are taken over fewer years, and the card says how many" {
+  model = Model.new(drifting())
+  policy = solver.solve(model)
+  hurried = outlook.long_run(model, policy.actions, work: 1_000_000)
+  card = text(model, policy, lines.merged(model.stocks, policy.actions), hurried)
+  expect card.contains("taken over 218 years")
+
+  rows = read_rows(card)
+  weeks = Stall.new(drifting()).weeks_under(stock => look_up(rows, stock), 218 * 52)
+  for label in labels {
+    average = weeks.sum(((action, week)) => week.chance * measure(label, action, week))
+    expect is_near(long_run_figure(card, label), average, within: rounding_of(label))
+  }
+}
+
 fn expect_printed_averages(problem: Problem) {
   card = card_for(problem, is_merged: true)
   rows = read_rows(card)

@@ -8,8 +8,11 @@ import ./problem { Action, Forecast }
 const settled_change = 1e-11
 
 // Round demand levels can leave the averages drifting for millions of years, waiting for a freak
-// run of bad weeks. Such a policy is judged by this many years, after as many to warm up.
-pub const years_averaged = 1000
+// run of bad weeks. Such a policy is judged by up to this many years, after as many to warm up.
+const max_years = 1000
+
+// As in the solver, each round takes half a step, so that a cycle doesn't swing forever.
+const rounds_per_year = 52 * 2
 
 // The most outcomes that averaging may weigh, which takes a minute or two.
 const max_work = 60_000_000_000
@@ -18,15 +21,15 @@ pub data Outlook {
   week: Forecast = Forecast {},  // The average week.
   wheels: F64 = 0.0,             // Wheels ordered per week.
   markdown: F64 = 0.0,           // The share of weeks at the reduced price.
-  is_settled: Bool,              // If not, these are the averages over `years_averaged`.
+  years_averaged: Int?,          // This is none if the averages settled.
 }
 
-pub fn long_run(model: Model, actions: [Action]) -> Outlook {
+pub fn long_run(model: Model, actions: [Action], work: Size = max_work) -> Outlook {
   proved require model.allows_all(actions)
   claim terminates
 
-  (shares, is_settled) = shares_of_weeks(model, actions)
-  var outlook = Outlook { is_settled }
+  (shares, years_averaged) = shares_of_weeks(model, actions, work)
+  var outlook = Outlook { years_averaged }
   for stock, share in shares {
     action = actions[stock]
     week = model.problem.forecast(model.stocks[stock], action)
@@ -41,27 +44,36 @@ pub fn long_run(model: Model, actions: [Action]) -> Outlook {
   outlook
 }
 
-// Returns the share of weeks that begin with each stock, and whether those shares settled.
-fn shares_of_weeks(model: Model, actions: [Action]) -> (List<F64>, Bool) {
+// Returns the share of weeks that begin with each stock. If those shares didn't settle, it also
+// returns how many years they're taken over.
+fn shares_of_weeks(model: Model, actions: [Action], work: Size) -> (List<F64>, Int?) {
+  require work >= 2 * rounds_per_year * model.outcome_count()  // Enough for one year.
   proved require model.allows_all(actions)
 
   reached = reached_stocks(model, actions)
   var shares = List.filled(model.stocks.size, 0.0), week_later = copy shares, averages = copy shares
   shares[0] = 1.0
 
-  // As in the solver, each round takes half a step, so that a cycle doesn't swing forever.
-  rounds = years_averaged * 52 * 2
+  taken = reached.map(stock => actions[stock])
+  work_per_round = model.outcome_count_of(taken)
+  years = min(work / work_per_round / (2 * rounds_per_year), max_years)
+  rounds = years * rounds_per_year
   spec var weighed = 0
   for round in 0..2 * rounds {
-    for stock in reached {
+    invariant weighed == round * work_per_round
+
+    for at, stock in reached {
+      invariant weighed
+        == round * work_per_round + taken[..at].sum(action => model.level_count(action.pricing))
+
       spec weighed += model.level_count(actions[stock].pricing)
       model.each_outcome(stock, actions[stock], (next, chance) => {
         week_later[next] += shares[stock] * chance
       })
     }
 
-    // She never waits for more work than the limit.
-    prove weighed <= max_work
+    // She never waits for more work than the limit. This step is the rule, so don't prune it.
+    prove weighed <= work
 
     var change = 0.0
     for stock in reached {
@@ -71,10 +83,10 @@ fn shares_of_weeks(model: Model, actions: [Action]) -> (List<F64>, Bool) {
       if round >= rounds { averages[stock] += shares[stock] / F64(rounds) }
     }
 
-    if change < settled_change { return (shares, true) }
+    if change < settled_change { return (shares, none) }
   }
 
-  (averages, false)
+  (averages, years)
 }
 
 // A good policy only ever leads to a small part of the stocks that the cooler can hold.

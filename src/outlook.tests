@@ -12,13 +12,13 @@ test "a wheel every other week, of which two wedges expire" {
   expect is_near(outlook.week.profit, 3.0 * 7.0 - 0.5 * 28.0)
   expect outlook.week.sellout == 0.0
   expect outlook.markdown == 0.0
-  expect outlook.is_settled
+  expect outlook.years_averaged is none
 }
 
 test "averages that hang on a freak run of weeks are taken over a thousand years" {
   model = Model.new(drifting())
   outlook = long_run(model, solver.solve(model).actions)
-  expect not outlook.is_settled
+  expect outlook.years_averaged == 1000
   expect is_near(outlook.week.profit, 3.0 * 6.0 - 0.5 * 12.0, within: 0.001)
 }
 
