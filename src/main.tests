@@ -64,6 +64,15 @@ test "the card says so if the cheese doesn't pay" with scenarios {
   })
 }
 
+// By hand: two wheels cost 12, and their four wedges always sell for 16 at the markdown price.
+test "a high price that nobody pays doesn't hide the profit in marking down" with scenarios {
+  with_tool(() => {
+    printed = run_command("{tiny} --price 99999 --demand 0:100").stdout
+    expect not printed.contains("it doesn't pay")
+    expect printed.lines().any(line => line.words().list() == ["Profit", "4.00", "a", "week"])
+  })
+}
+
 test "the card says so if its averages never settled" with scenarios {
   drifting = "--wheel-cost 12 --wedges-per-wheel 6 --shelf-life 8 --cooler 3"
     + " --price 6 --demand 2:0.01,3:99.99 --markdown-price 2 --markdown-demand 7:100"
