@@ -4,7 +4,8 @@ import ./cooler { Cooler }
 import ./lines
 import ./outlook
 import ./plain { Outcome, Stall }
-import ./samples { Small, brie, by_the_wheel, drifting, is_near, offer, varied }
+import ./problem { Offer }
+import ./samples { Small, brie, by_the_wheel, drifting, is_near, offer, overpriced, varied }
 import ./solver
 import ./stock { Stock }
 
@@ -166,8 +167,26 @@ test "with cents and uneven odds, the card earns the best profit from any stock"
   expect stall.is_best(stock => look_up(rows, stock), allowance(problem))
 }
 
-// NOTES.md allows two ten-thousandths of the full price a week.
-fn allowance(problem: Problem) -> F64 { 2e-4 * F64(problem.full.price.units) / 100.0 }
+test "the card is as good when hardly anybody pays the full price" (seed: u32) {
+  problem = overpriced(seed)
+  rows = read_rows(card_for(problem, is_merged: true))
+  stall = Stall.new(problem, has_surprises: true)
+  expect stall.is_best(stock => look_up(rows, stock), allowance(problem))
+  expect stall.improvement(stock => look_up(rows, stock), allowance(problem)) == none
+}
+
+// NOTES.md allows two ten-thousandths of the full price a week. However high that price is, what
+// she loses has to be as small a part of what a full cooler would take in.
+fn allowance(problem: Problem) -> F64 {
+  wedges = problem.cooler.wheels * problem.cooler.wedges_per_wheel
+  takings = max(cents_taken(problem.full, wedges), cents_taken(problem.reduced, wedges))
+  2e-4 * min(F64(problem.full.price.units), takings) / 100.0
+}
+
+fn cents_taken(terms: Offer, wedges: Int) -> F64 {
+  sold = terms.demand.levels.sum(level => level.percent.units * min(level.wedges, wedges))
+  F64(sold) / 1e4 * F64(terms.price.units)
+}
 
 fn expect_no_poor_line(problem: Problem) {
   rows = read_rows(card_for(problem, is_merged: true))

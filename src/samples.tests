@@ -87,6 +87,15 @@ pub fn varied(seed: u32) -> Problem {
   }
 }
 
+// The same, but with a full price that's far higher, and that sells in at most 1% of weeks.
+pub fn overpriced(seed: u32) -> Problem {
+  problem = varied(seed)
+  var rng = random.new(~seed)
+  price = min(problem.full.price.units * 10.pow(rng.between(1, 6)), 100_000_000_000)
+  odds = ["0:100", "0:99.99,1:0.01", "0:99.99,1000000:0.01", "0:99,2:1"][rng.below(4)]
+  Problem { ..problem, full: offer(Cents.units(price), odds) }
+}
+
 // It has up to five levels, in no order, and some are as rare as 0.01%.
 fn uneven_demand(edit rng: random.Rng, busiest: Int) -> Demand {
   wanted = rng.sample(List.filled_by(busiest + 1, n => n), rng.between(1, min(busiest + 1, 5)))
