@@ -36,11 +36,13 @@
   thrown out to make room, and a customer who finds none doesn't come back for it.
 - A state is a stock together with an order that fits beside it. So there are more states, which
   the limit counts, than there are stocks on the card.
-- Weekly profits within a ten-thousandth of a wedge's full price count as the same. That's allowed
-  once for settling and once for ties, so the card may earn twice that much less than the best plan.
+- Weekly profits count as the same within a tolerance. That's a ten-thousandth of a wedge's full
+  price or, if it's less, of what a full cooler takes in on average in a week at the better price.
+  It's allowed once for settling and once for ties, so the card may earn twice that much less than
+  the best plan.
 - In a tie, the smaller order wins, and then the full price. But a gain isn't put off forever just
   because next week would do as well. A line is changed if doing something else once would earn
-  clearly more, which is two ten-thousandths of the full price for each week that it takes to tell.
+  clearly more, which is twice the tolerance for each week that it takes to tell.
   The lines are checked up to 20 times. Each check gets about a second, or four times the solver's
   rounds if that's more. If it can't tell by then, the lines stand, and rule 6 still holds.
 - The solver gives up after weighing 200 billion outcomes. A round weighs one for each state and each

@@ -29,6 +29,7 @@ pub fn solve(model: Model, work: Size = max_work) -> Policy {
     }
   }
 
+  tolerance = tolerance_for(model)
   max_rounds = work / model.outcome_count()
 
   // The best long-run profit lies between the lowest and the highest gain, and so does that of the
@@ -37,12 +38,11 @@ pub fn solve(model: Model, work: Size = max_work) -> Policy {
     model,
     max_rounds,
     (values, stock) => best_worth(model, values, stock),
-    (low, high) => high - low <= tolerance(model),
+    (low, high) => high - low <= tolerance,
   ) else fail Unsettled { rounds: max_rounds }
 
-  var actions = List.filled_by(model.stocks.size, stock => {
-    choose(model, best.values, stock, tolerance(model))
-  })
+  var actions =
+    List.filled_by(model.stocks.size, stock => { choose(model, best.values, stock, tolerance) })
 
   for _ in 0..max_reviews {
     if not review(model, edit actions, best) { break }
@@ -61,7 +61,8 @@ fn review(model: Model, edit actions: [Action], best: Settled) -> Bool {
 
   // The actions were chosen with one tolerance for settling and one for ties. A replacement only
   // raises its stock's gain, so the long-run profit stays above `low`, and within those two.
-  allowance = 2.0 * tolerance(model)
+  tolerance = tolerance_for(model)
+  allowance = 2.0 * tolerance
   earned = settle(
     model,
     max(4 * best.rounds, review_work / model.outcome_count_of(actions)),
@@ -70,7 +71,7 @@ fn review(model: Model, edit actions: [Action], best: Settled) -> Bool {
   ) else return false
 
   // The values may be off by the tolerance for each week that they cover, which is two rounds.
-  doubt = tolerance(model) * (1.0 + F64(earned.rounds) / 2.0)
+  doubt = tolerance * (1.0 + F64(earned.rounds) / 2.0)
   var is_changed = false
   for stock, edit action in actions {
     if worth(model, earned.values, stock, action)
@@ -84,9 +85,17 @@ fn review(model: Model, edit actions: [Action], best: Settled) -> Bool {
 }
 
 // Weekly profits this close count as the same. The rounds that it takes to tell two nearly equal
-// plans apart grow with the ratio of the prices to this, so it can't be a fixed sum of money.
-fn tolerance(model: Model) -> F64 {
-  to_float(max(model.problem.full.price, model.problem.reduced.price)) / 10_000.0
+// plans apart grow with the ratio of the prices to this, so it can't be a fixed sum of money. Nor
+// can it follow a price that hardly anybody pays, or it could be more than the whole profit.
+fn tolerance_for(model: Model) -> F64 {
+  problem = model.problem
+  var takings = 0.0
+  for pricing in Pricing.all {
+    week = problem.forecast(model.stocks[0], Action { order: problem.cooler.wheels, pricing })
+    takings = max(takings, week.sold * to_float(problem.offer(pricing).price))
+  }
+
+  min(to_float(max(problem.full.price, problem.reduced.price)), takings) / 10_000.0
 }
 
 data Settled {
