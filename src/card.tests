@@ -123,6 +123,20 @@ test "the lines are as exact with cents and uneven odds" (seed: u32, is_merged: 
   expect_exact_lines(varied(seed), is_merged)
 }
 
+// The other tests take the columns in order, but she goes by these words.
+test "the card says when to throw cheese out, and which age each column counts" (seed: u32) {
+  problem = varied(seed)
+  cooler = problem.cooler
+  printed = card_for(problem, is_merged: true).lines()
+  expect printed[0].contains("room for {cooler.wheels} wheel")
+  expect printed[0].contains("of {cooler.wedges_per_wheel} wedge")
+  expect printed[2].contains("throw out what you've had for {cooler.shelf_life} week")
+
+  var header = ""
+  for age in 1..cooler.shelf_life { header.add("{age} wk old ") }
+  expect printed[5].words().list().join(" ") == header + "Order Price Waste Sellout"
+}
+
 const labels: List<Text> = ["Profit", "Ordered", "Sold", "Waste", "Sellouts", "Markdowns"]
 
 fn measure(label: Str, action: Action, week: Outcome) -> F64 {
