@@ -71,14 +71,14 @@ Proved, for every input:
   and those in their last week are thrown out and not carried over. None appears or vanishes.
 - **The solver's tables.** For each stock, each order that fits and each price, they give the stock
   that such a week leaves at each level of demand. They're never read for an order that doesn't fit.
-  Their chances and profits are the ones worked out for that same week. Working those out is only
-  tested.
+  Their chances and profits are the ones worked out for that same week. Working those out, and
+  picking the odds that go with each price, are only tested.
 - **Refusal.** A problem is refused as too large just when it has over 250,000 pairs of a stock and
   an order that fits, or those times its levels of demand come to over 250 million. That's before any
   stock is listed. The tables of an accepted problem hold no more outcomes than that.
 - **Lines.** A stock that the cooler can hold falls within the ranges of exactly one line, and any
-  other stock within none. That line's cells have those ranges and that stock's order. Its other
-  cells, and laying them all out as a page, are only tested.
+  other stock within none. That line's cells have those ranges, and that stock's order and price. Its
+  other cells, the words around them, and laying it all out as a page, are only tested.
 - **Ending.** Listing the stocks, solving, averaging, merging the lines and making the card's text
   all end. The solver ends because it has a limit on its work. That the profit settles within the
   limit isn't proved, and isn't true of every problem. The rounds of averaging keep to a limit of

@@ -50,6 +50,12 @@ fn body(model: Model, actions: [Action], lines: [Line]) -> List<List<Text>> {
   proved require are_exact(lines, model.stocks, actions)
   claim result.size == lines.size and every at, line in lines {
     shows(result[at], model.stocks[line.first], model.stocks[line.end - 1], actions[line.first])
+      and shows_price(
+        result[at],
+        model.stocks[line.first].size + 1,
+        model.problem,
+        actions[line.first],
+      )
   }
 
   lines.map(line => cells(model.problem, model.stocks[line.first..line.end], actions[line.first]))
@@ -68,9 +74,20 @@ spec fn shows(row: [Text], least: [Size], most: [Size], action: Action) -> Bool 
     }
 }
 
+// Whether the row has the price to charge in this column, and says if it's a markdown.
+spec fn shows_price(row: [Text], column: Int, problem: Problem, action: Action) -> Bool {
+  0 <= column < row.size
+    and if action.pricing is :full {
+      row[column] == "{problem.full.price}"
+    } else {
+      row[column] == "markdown {problem.reduced.price}"
+    }
+}
+
 fn cells(problem: Problem, stocks: [Stock], action: Action) -> List<Text> {
   proved require stocks.size > 0 and stocks[0].size == stocks[stocks.size - 1].size
   claim shows(result, stocks[0], stocks[stocks.size - 1], action)
+  claim shows_price(result, stocks[0].size + 1, problem, action)
 
   weeks = stocks.map(stock => problem.forecast(stock, action))
   (least, most) = (stocks[0], stocks[stocks.size - 1])
