@@ -115,6 +115,7 @@ fn longest_line(stocks: [Stock], actions: [Action], first: Size) -> Line {
   prove every stock: Stock {
     if is_between(stock, stocks[first], stocks[end - 1]) { stocks[first..end].has(stock) }
   } by {
+    // This is its place on the line.
     prove stocks[first + stock[age] - stocks[first][age]] == stock
   }
 
