@@ -15,6 +15,12 @@
 - **May a problem be refused for its levels of demand?** The spec only refuses too many states. But
   memory grows with the states times the levels, up to 20 GB, so here that's limited to 250 million,
   which takes about 1 GB. Up to 500 levels at each price always fit.
+- **Is the best weekly average enough, or must every line be the best?** Here a line may miss a
+  one-time gain that takes thousands of weeks to show, or that a large problem has no time to check
+  for, and the card doesn't say so. That happened in 5 of 60,000 small problems, and cost at most
+  about one wedge's price. Ruling it out would take an exact method in place of value iteration.
+- **Should a tiny risk print as zero?** Figures are rounded, so a sellout in 0.04% of weeks shows as
+  0.0%. It could show as <0.1%.
 
 ## Rules that must always hold
 1. I'm only told to order whole wheels, and never more than my cooler has room for.

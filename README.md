@@ -92,10 +92,13 @@ Only tested, against a separate model that follows each wedge. The generated pro
 down to 0.01%, and up to 12 wedges, 8 wheels or 8 weeks. This covers the floating-point arithmetic:
 - From any stock, no plan earns more a week than the card's, beyond the tolerance in NOTES.md.
 - On no line, however seldom it comes up, would another order or price earn clearly more, if she
-  followed the card afterward. A large problem may cut short the check that sees to this (NOTES.md).
+  followed the card afterward. With rare weeks, "clearly" can mean a wedge's price or more, and a
+  large problem may cut short the check that sees to this (NOTES.md). The smaller stocks of a
+  200-wheel cooler are tested too.
 - A line's price is right, and its Waste and Sellout run from the lowest of its stocks' figures to
   the highest, and no further.
 - The long-run profit, waste and sellouts are what following the card gives.
 
 Scripts in test/ run the built program, up to the limit on states, and on a plan that repeats only
-every 1,000 weeks.
+every 1,000 weeks. Those in slow/ reach the limits on levels of demand and on averaging. Run them by
+hand, as in `PROGRAM=tmp/main slow/levels.sh`.

@@ -42,7 +42,7 @@ pub fn solve(model: Model, work: Size = max_work) -> Policy {
   ) else fail Unsettled { rounds: max_rounds }
 
   var actions =
-    List.filled_by(model.stocks.size, stock => { choose(model, best.values, stock, tolerance) })
+    List.filled_by(model.stocks.size, stock => choose(model, best.values, stock, tolerance))
 
   for _ in 0..max_reviews {
     if not review(model, edit actions, best) { break }
