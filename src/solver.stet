@@ -91,8 +91,12 @@ fn tolerance_for(model: Model) -> F64 {
   problem = model.problem
   var takings = 0.0
   for pricing in Pricing.all {
-    week = problem.forecast(model.stocks[0], Action { order: problem.cooler.wheels, pricing })
-    takings = max(takings, week.sold * to_float(problem.offer(pricing).price))
+    offer = problem.offer(pricing)
+    sold = offer.demand.levels.sum(level => {
+      level.chance() * F64(min(level.wedges, problem.cooler.capacity()))
+    })
+
+    takings = max(takings, sold * to_float(offer.price))
   }
 
   min(to_float(max(problem.full.price, problem.reduced.price)), takings) / 10_000.0

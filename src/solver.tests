@@ -79,6 +79,13 @@ test "when nothing costs or earns anything, nothing is ordered or marked down" {
   expect actions_for(problem).all((_, action) => action == at_full_price(0))
 }
 
+test "the tolerance follows the price, or what a full cooler takes in if that's less" {
+  expect tolerance_for(Model.new(brie())) == 7.0 / 10_000.0
+
+  unsold = Problem { ..brie(), full: offer(999, "0:100"), reduced: offer(5, "10:50,30:50") }
+  expect tolerance_for(Model.new(unsold)) == 5.0 * (10.0 + 24.0) / 2.0 / 10_000.0
+}
+
 test "the actions don't depend on the currency" {
   costly = Problem {
     ..brie(),
