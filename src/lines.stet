@@ -43,7 +43,7 @@ pub proof fn one_line_matches(
   lines: [Line],
   stock: Stock,
 ) {
-  require cooler.is_listed_by(stocks, cooler.shelf_life - 1), are_exact(lines, stocks, actions)
+  require cooler.is_listed_by(stocks, cooler.columns()), are_exact(lines, stocks, actions)
   claim cooler.can_hold(stock) == any line in lines { line.matches(stocks, stock) }
   claim every later in 0..lines.size {
     every at in 0..later {

@@ -2,7 +2,7 @@
 
 import ./cooler { Cooler }
 import ./problem { Action, Pricing, Problem }
-import ./stock { Stock, play_week }
+import ./stock { Stock }
 
 pub const max_states = 250_000
 
@@ -10,7 +10,7 @@ pub const max_states = 250_000
 // price with the most states, and more with fewer.
 pub const max_outcomes = 250_000_000
 
-// `count` is none if there are too many to count.
+// `count` is none if there are too many to count, or if counting stopped at the limit.
 pub data TooManyStates { count: Int? }
 
 // `levels` counts those of both prices.
@@ -25,7 +25,7 @@ pub type Model {
   full: Moves,
   reduced: Moves,
 }
-  claim @problem.cooler.is_listed_by(@stocks, @problem.cooler.shelf_life - 1)
+  claim @problem.cooler.is_listed_by(@stocks, @problem.cooler.columns())
   claim @rooms.size == @stocks.size and every at, stock in @stocks {
     @problem.cooler.has_room(stock, @rooms[at])
       and not @problem.cooler.has_room(stock, @rooms[at] + 1)
@@ -82,7 +82,8 @@ spec fn Moves.has_week(
     and first + levels.size <= @next_stocks.size
     and identical(@profits[state], problem.forecast(stock, action).profit)
     and every at, level in levels {
-      stocks.get(@next_stocks[first + at]) == problem.play(stock, action.order, level.wedges).left
+      stocks.get(@next_stocks[first + at])
+        == problem.cooler.play(stock, action.order, level.wedges).left
     }
 }
 
@@ -96,7 +97,7 @@ pub fn Model.new(problem: Problem) -> Model {
   claim if succeeds { result.problem == problem }
   claim if succeeds { states_in(result.rooms) == problem.cooler.states() }
 
-  count = problem.cooler.state_count()
+  count = problem.cooler.state_count(max_states)
   states = count else fail TooManyStates { count }
   if states > max_states { fail TooManyStates { count } }
 
@@ -201,7 +202,7 @@ fn Moves.add_week(
 
   @profits.push(problem.forecast(stocks[stock], action).profit)
   for level in problem.offer(action.pricing).demand.levels {
-    left = problem.play(stocks[stock], action.order, level.wedges).left
+    left = problem.cooler.play(stocks[stock], action.order, level.wedges).left
     @next_stocks.push(numbers.get(left) else panic("every stock is listed"))
   }
 }
@@ -254,9 +255,9 @@ pub fn Model.each_outcome(self, stock: Size, action: Action, visit: fn(Size, F64
 pub fn Model.outcomes(self, stock: Size, action: Action) -> List<(Size, F64)> {
   proved require @allows(stock, action)
   spec levels = @problem.offer(action.pricing).demand.levels
-  spec fresh = action.order * @problem.cooler.wedges_per_wheel
   claim result.size == levels.size and every at, level in levels {
-    @stocks.get(result[at].0) == play_week(@stocks[stock], fresh, level.wedges).left
+    @stocks.get(result[at].0)
+        == @problem.cooler.play(@stocks[stock], action.order, level.wedges).left
       and identical(result[at].1, level.chance())
   }
 

@@ -2,7 +2,6 @@
 
 import ./cooler { Cooler }
 import ./demand { Demand }
-import ./stock { Week, play_week }
 
 pub type Cents = Decimal(2)
 pub type Money = Cents where 0 <= it <= 1_000_000_000
@@ -26,10 +25,6 @@ pub fn Problem.offer(self, pricing: Pricing) -> read Offer {
   }
 }
 
-pub fn Problem.play(self, stock: [Size], order: Size, wanted: Size) -> Week {
-  play_week(stock, order * @cooler.wedges_per_wheel, wanted)
-}
-
 // The averages for a week. `sold` and `wasted` count wedges, and `sellout` is the chance that
 // somebody wants a wedge when there's none left.
 pub data Forecast { profit: F64 = 0.0, sold: F64 = 0.0, wasted: F64 = 0.0, sellout: F64 = 0.0 }
@@ -38,7 +33,7 @@ pub fn Problem.forecast(self, stock: [Size], action: Action) -> Forecast {
   offer = @offer(action.pricing)
   var forecast = Forecast {}
   for level in offer.demand.levels {
-    week = @play(stock, action.order, level.wedges)
+    week = @cooler.play(stock, action.order, level.wedges)
     forecast.sold += level.chance() * F64(week.sold)
     forecast.wasted += level.chance() * F64(week.expired)
     if week.sold < level.wedges { forecast.sellout += level.chance() }

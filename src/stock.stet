@@ -1,7 +1,9 @@
 // The cheese on hand, and what one week does to it.
 
-// The wedges on hand when a week begins, before its delivery. They're listed by age, from those
-// that are one week old to those in their last salable week, so there's no place for expired ones.
+// What a week begins with, before its delivery, as in the card's columns. First come the wheels
+// due, soonest first, with a column for each week of lead time. Then come the wedges on hand, from
+// those that are one week old to those in their last salable week, so there's no place for expired
+// ones.
 pub type Stock = List<Size>
 
 pub data Week {
@@ -11,6 +13,7 @@ pub data Week {
 }
 
 // Takes in a delivery of fresh wedges, sells the oldest wedges first, and ages the rest by a week.
+// Its `stock` and `left` are only the wedges on hand. `Cooler.play` adds the wheels due.
 pub fn play_week(stock: [Size], fresh: Size, wanted: Size) -> Week {
   claim result.sold == min(wanted, fresh + stock.sum())
 
