@@ -1,4 +1,5 @@
-import ./samples { brie, offer }
+import ./plain { Stall }
+import ./samples { brie, offer, ordered_ahead, with_lead_time }
 
 fn outcomes(model: Model, stock: Stock, action: Action) -> List<(Stock, F64)> {
   at = model.stocks.find(stock) else panic("the cooler can hold it")
@@ -16,6 +17,25 @@ test "the tables say what a week earns and leaves" {
     == [([12], 0.25), ([7], 0.5), ([2], 0.25)]
 }
 
+test "with a lead time, the stocks, orders and weeks are those of the plain model" (seed: u32) {
+  model = Model.new(ordered_ahead(seed))
+  stall = Stall.new(model.problem, has_surprises: true)
+  stocks = stall.stocks()
+  expect model.stocks == stocks.sorted()
+
+  for at, stock in stocks {
+    room = model.problem.cooler.room(stock)
+    expect stall.outcomes_of(at, Action { order: room + 1, pricing: :full }) is none
+    for order in 0..=room {
+      for pricing in Pricing.all {
+        action = Action { order, pricing }
+        weeks = stall.outcomes_of(at, action) else panic("the order doesn't fit")
+        expect outcomes(model, stock, action) == weeks.map(week => (stocks[week.next], week.chance))
+      }
+    }
+  }
+}
+
 fn with_cooler(wheels: Int, shelf_life: Int) -> Problem {
   cooler = Cooler { wheels, wedges_per_wheel: 8, shelf_life }
   Problem { cooler, wheel_cost: 28, full: offer(7, "4:100"), reduced: offer(5, "9:100") }
@@ -26,6 +46,14 @@ test "a problem at the limit is accepted, and one state more is refused" {
   expect Model.new(with_cooler(250_000, 1)) fails TooManyStates { count: some(250_001) }
 }
 
+// With a one-week shelf life, any order goes with any delivery, so 499 wheels make 500 * 500
+// states.
+test "the limit is the same with a lead time" {
+  expect Model.new(with_lead_time(with_cooler(499, 1), 1)).stocks.size == 500
+  expect Model.new(with_lead_time(with_cooler(500, 1), 1)) fails TooManyStates { count: none }
+}
+
 test "a problem that's too large to count is refused" {
-  expect Model.new(with_cooler(1_000_000, 52)) fails TooManyStates { count: none }
+  problem = with_lead_time(with_cooler(1_000_000, 52), each(0..=4))
+  expect Model.new(problem) fails TooManyStates { count: none }
 }

@@ -10,8 +10,11 @@ pub data Outcome { chance: F64, profit: F64, sold: Int, wasted: Int, missed: Int
 data Choice { action: Action, outcomes: List<Outcome> }
 
 // Each cooler that can follow from an empty one, as the age of each of its wedges, oldest first.
+// A wedge that's on order has an age of 0 in the week it's due, and below 0 before then.
 pub type Stall {
   shelf_life: Int,
+  lead_time: Int,
+  wedges_per_wheel: Int,
   coolers: List<List<Int>> = [],
   numbers: Map<List<Int>, Size> = Map(),  // Each cooler's place in `coolers`.
   choices: List<List<Choice>> = [],
@@ -19,12 +22,21 @@ pub type Stall {
 
 // With `has_surprises`, it also has the coolers that are left by sales that the odds don't list.
 pub fn Stall.new(problem: Problem, has_surprises: Bool = false) -> Stall {
-  var stall = Stall { shelf_life: problem.cooler.shelf_life }
+  var stall = Stall {
+    shelf_life: problem.cooler.shelf_life,
+    lead_time: problem.cooler.lead_time,
+    wedges_per_wheel: problem.cooler.wedges_per_wheel,
+  }
+
   _ = stall.number([])
   while stall.choices.size < stall.coolers.size {
     ages = copy stall.coolers[stall.choices.size]
-    places_used = Set.of(ages).keys().sum(age => {
-      ages.count(each => each == age).ceil_div(problem.cooler.wedges_per_wheel)
+
+    // This is what an order would find when it came, if nothing sold until then.
+    var unsold = copy ages
+    for _ in 0..stall.lead_time { unsold = stall.a_week_older(unsold) }
+    places_used = Set.of(unsold).keys().sum(age => {
+      unsold.count(each => each == age).ceil_div(problem.cooler.wedges_per_wheel)
     })
 
     var choices = List<Choice>()
@@ -39,9 +51,9 @@ pub fn Stall.new(problem: Problem, has_surprises: Bool = false) -> Stall {
 
     // One more customer would have taken the oldest wedge, or nobody might come at all.
     if has_surprises {
-      if not ages.is_empty() { _ = stall.number(ages[1..]) }
+      if ages.any(age => age > 0) { _ = stall.number(ages[1..]) }
       for order in 0..=problem.cooler.wheels - places_used {
-        fresh = List.filled(order * problem.cooler.wedges_per_wheel, 0)
+        fresh = List.filled(order * problem.cooler.wedges_per_wheel, -stall.lead_time)
         _ = stall.number(stall.a_week_older(ages + fresh))
       }
     }
@@ -67,8 +79,8 @@ fn Stall.outcomes(edit self, problem: Problem, ages: [Int], action: Action) -> L
   var outcomes = List<Outcome>()
   for level in offer.demand.levels {
     var shelf = copy ages, sold = 0
-    shelf.grow_by(action.order * problem.cooler.wedges_per_wheel, 0)
-    while sold < level.wedges and not shelf.is_empty() {
+    shelf.grow_by(action.order * problem.cooler.wedges_per_wheel, -@lead_time)
+    while sold < level.wedges and shelf.any(age => age >= 0) {
       _ = shelf.remove(0)
       sold += 1
     }
@@ -88,7 +100,10 @@ fn Stall.outcomes(edit self, problem: Problem, ages: [Int], action: Action) -> L
 }
 
 pub fn Stall.stocks(self) -> List<Stock> {
-  @coolers.map(ages => List.filled_by(@shelf_life - 1, at => ages.count(age => age == at + 1)))
+  @coolers.map(ages => {
+    due: Stock = List.filled_by(@lead_time, at => ages.count(age => age == -at) / @wedges_per_wheel)
+    due + List.filled_by(@shelf_life - 1, at => ages.count(age => age == at + 1))
+  })
 }
 
 // Returns none if the order doesn't fit.

@@ -1,7 +1,7 @@
 // Problems that several modules' tests use.
 
 import random
-import ./cooler { Cooler }
+import ./cooler { Cooler, LeadTime }
 import ./demand { Demand, Hundredths, Level, Percent }
 import ./problem { Cents, Money, Offer, Problem }
 
@@ -16,6 +16,10 @@ pub fn brie() -> Problem {
     full: offer(7, "4:25,9:50,14:25"),
     reduced: offer(5, "10:25,15:50,20:25"),
   }
+}
+
+pub fn with_lead_time(problem: Problem, lead_time: LeadTime) -> Problem {
+  Problem { ..problem, cooler: Cooler { ..problem.cooler, lead_time } }
 }
 
 // The count of wedges is a multiple of 3 until a freak week, which comes once in 200 years.
@@ -71,8 +75,20 @@ pub fn varied(seed: u32) -> Problem {
   var rng = random.new(seed)
   shelf_life = rng.between(1, 8)
   wheels = rng.between(1, min(16 / shelf_life, 8))
-  cooler = Cooler { wheels, wedges_per_wheel: rng.between(1, 12), shelf_life }
+  priced_to_suit(Cooler { wheels, wedges_per_wheel: rng.between(1, 12), shelf_life }, edit rng)
+}
 
+// The same with a lead time of 1 to 4 weeks. Its cooler is smaller, since that multiplies the
+// stocks.
+pub fn ordered_ahead(seed: u32) -> Problem {
+  var rng = random.new(seed)
+  (lead_time, shelf_life) = (rng.between(1, 4), rng.between(1, 5))
+  wheels = rng.between(1, max(12 / (lead_time + shelf_life), 2))
+  cooler = Cooler { wheels, wedges_per_wheel: rng.between(1, 6), shelf_life, lead_time }
+  priced_to_suit(cooler, edit rng)
+}
+
+fn priced_to_suit(cooler: Cooler, edit rng: random.Rng) -> Problem {
   price = rng.between(2, [20, 2000, 2000, 7_000_000_000][rng.below(4)])
   cost = rng.between(0, price * cooler.wedges_per_wheel * 11 / 10)
   busiest = rng.between(1, cooler.capacity() + 2)

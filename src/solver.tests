@@ -1,7 +1,7 @@
 import ./cooler { Cooler }
 import ./plain { Stall }
 import ./problem { Cents, Problem }
-import ./samples { Small, brie, is_near, offer }
+import ./samples { Small, brie, is_near, offer, with_lead_time }
 import ./stock { Stock }
 
 fn actions_for(problem: Problem) -> Map<Stock, Action> {
@@ -24,6 +24,14 @@ test "with a one-week shelf life, a wheel is bought if it's likely enough to sel
   // In a tie, she orders less.
   expect actions_for(Problem { ..problem, full: offer(7, "8:50,16:50") }).get([])
     == at_full_price(1)
+}
+
+// What she has now will be gone when the order comes, so it has no bearing on it.
+test "with a one-week shelf life, the order is the same whatever the lead time and the wheels due" {
+  cooler = Cooler { wheels: 3, wedges_per_wheel: 8, shelf_life: 1, lead_time: each(1..=4) }
+  (odds, order) = each(("8:49,16:51", 2), ("8:51,16:49", 1), ("8:50,16:50", 1))
+  problem = Problem { ..brie(), cooler, full: offer(7, odds), reduced: offer(1, "24:100") }
+  expect actions_for(problem).all((_, action) => action == at_full_price(order))
 }
 
 test "a plan that repeats every other week settles" {
@@ -80,10 +88,12 @@ test "when nothing costs or earns anything, nothing is ordered or marked down" {
 }
 
 test "the tolerance follows the price, or what a full cooler takes in if that's less" {
-  expect tolerance_for(Model.new(brie())) == 7.0 / 10_000.0
+  lead_time = each(0..=4)
+  expect tolerance_for(Model.new(with_lead_time(brie(), lead_time))) == 7.0 / 10_000.0
 
   unsold = Problem { ..brie(), full: offer(999, "0:100"), reduced: offer(5, "10:50,30:50") }
-  expect tolerance_for(Model.new(unsold)) == 5.0 * (10.0 + 24.0) / 2.0 / 10_000.0
+  expect tolerance_for(Model.new(with_lead_time(unsold, lead_time)))
+    == 5.0 * (10.0 + 24.0) / 2.0 / 10_000.0
 }
 
 test "the actions don't depend on the currency" {
@@ -112,9 +122,15 @@ test "nearly equal plans settle as quickly in a currency with large numbers" {
   }
 }
 
-test "no plan earns more than the policy" (small: Small) {
-  stall = Stall.new(small.problem())
-  actions = actions_for(small.problem())
+test "no plan earns more than the policy" (small: Small) { expect_best_policy(small.problem()) }
+
+test "nor does any plan when an order takes a week" (small: Small) {
+  expect_best_policy(with_lead_time(small.problem(), 1))
+}
+
+fn expect_best_policy(problem: Problem) {
+  stall = Stall.new(problem)
+  actions = actions_for(problem)
   best = stall.best_average((_, _) => true, (_, week) => week.profit)
   earned =
     stall.best_average((stock, action) => actions.get(stock) == action, (_, week) => week.profit)
