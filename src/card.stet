@@ -1,6 +1,7 @@
 // The lookup card, as text.
 
 import unicode
+import ./cooler { Cooler }
 import ./lines { Line, are_exact }
 import ./model { Model }
 import ./outlook { Outlook }
@@ -17,7 +18,7 @@ pub fn text(model: Model, policy: Policy, lines: [Line], outlook: Outlook) -> Te
     instructions(model.problem),
     lookup_table(model, policy.actions, lines),
     legend,
-    summary(outlook),
+    summary(model.problem.cooler, outlook),
     footer(model, policy, outlook),
   ].join("\n")
 }
@@ -26,24 +27,45 @@ fn instructions(problem: Problem) -> Text {
   cooler = problem.cooler
   wheels = cooler.wheels.with_noun("wheel", "wheels")
   wedges = cooler.wedges_per_wheel.with_noun("wedge", "wedges")
-  weeks = cooler.shelf_life.with_noun("week", "weeks")
   """
     Cheese card: room for {wheels} of {wedges}, at {problem.wheel_cost} a wheel
 
-    Each week, throw out what you've had for {weeks}, and find the wedges
-    that are left below. Order that many wheels, and sell the oldest first.
+    {routine(cooler)}
 
+    """
+}
+
+fn routine(cooler: Cooler) -> Text {
+  weeks = cooler.shelf_life.with_noun("week", "weeks")
+  if cooler.lead_time == 0 {
+    return """
+      Each week, throw out what you've had for {weeks}, and find the wedges
+      that are left below. Order that many wheels, and sell the oldest first.
+      """
+  }
+
+  """
+    Each week, throw out what you've had for {weeks}, and find the wheels that
+    are due and the wedges that are left below. This week's delivery counts
+    under Due now, and not among the wedges left. Order that many wheels, to
+    arrive {cooler.lead_time.with_noun("week", "weeks")} later, and sell the oldest first.
     """
 }
 
 fn lookup_table(model: Model, actions: [Action], lines: [Line]) -> Text {
   proved require are_exact(lines, model.stocks, actions)
 
-  var header = List.filled_by(model.problem.cooler.shelf_life - 1, at => "{at + 1} wk old")
+  cooler = model.problem.cooler
+  var header = List.filled_by(cooler.lead_time, weeks => due_label(weeks))
+  for age in 1..cooler.shelf_life { header.push("{age} wk old") }
   header.extend(["Order", "Price", "Waste", "Sellout"])
 
   rows = [header] + body(model, actions, lines)
   unicode.format_table(rows, List.filled(header.size, unicode.Align.right))
+}
+
+fn due_label(weeks: Size) -> Text {
+  if weeks == 0 { "Due now" } else { "Due in {weeks} wk" }
 }
 
 fn body(model: Model, actions: [Action], lines: [Line]) -> List<List<Text>> {
@@ -127,7 +149,7 @@ const legend: Text = """
 
   """
 
-fn summary(outlook: Outlook) -> Text {
+fn summary(cooler: Cooler, outlook: Outlook) -> Text {
   rows: List<List<Text>> = [
     ["  Profit", outlook.week.profit.to_fixed(2), "a week"],
     ["  Ordered", outlook.wheels.to_fixed(2), "wheels a week"],
@@ -137,7 +159,13 @@ fn summary(outlook: Outlook) -> Text {
     ["  Markdowns", "{percent(outlook.markdown)}%", "of weeks"],
   ]
 
-  "In the long run, starting with an empty cooler:\n" + unicode.format_table(rows, [:left, :right])
+  start = if cooler.lead_time == 0 {
+    "an empty cooler"
+  } else {
+    "an empty cooler and nothing on order"
+  }
+
+  "In the long run, starting with {start}:\n" + unicode.format_table(rows, [:left, :right])
 }
 
 fn footer(model: Model, policy: Policy, outlook: Outlook) -> Text {

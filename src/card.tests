@@ -5,7 +5,9 @@ import ./lines
 import ./outlook
 import ./plain { Outcome, Stall }
 import ./problem { Offer }
-import ./samples { Small, brie, by_the_wheel, drifting, is_near, offer, overpriced, varied }
+import ./samples {
+  Small, brie, by_the_wheel, drifting, is_near, offer, ordered_ahead, overpriced, varied,
+}
 import ./solver
 import ./stock { Stock }
 
@@ -37,13 +39,13 @@ data Row { counts: List<Range>, action: Action, price: Text, waste: Range, sello
 
 fn read_rows(card: Str) -> List<Row> {
   rows = card.split_text("\n\n").get(2) else panic("the table is the third paragraph")
-  ages = rows.count("wk old")
+  columns = rows.count("Due") + rows.count("wk old")
   rows.lines()[1..].map(line => {
     cells = line.words().list()
     Row {
-      counts: cells[..ages].map(cell => read_range(cell)),
+      counts: cells[..columns].map(cell => read_range(cell)),
       action: Action {
-        order: cells[ages].to_int() else panic("an order is a whole number"),
+        order: cells[columns].to_int() else panic("an order is a whole number"),
         pricing: if cells.has("markdown") { :reduced } else { :full },
       },
       price: cells[cells.size - 3],
@@ -123,6 +125,10 @@ test "the lines are as exact with cents and uneven odds" (seed: u32, is_merged: 
   expect_exact_lines(varied(seed), is_merged)
 }
 
+test "the lines are as exact with a lead time" (seed: u32, is_merged: Bool) {
+  expect_exact_lines(ordered_ahead(seed), is_merged)
+}
+
 // The other tests take the columns in order, but she goes by these words.
 test "the card says when to throw cheese out, and which age each column counts" (seed: u32) {
   problem = varied(seed)
@@ -135,6 +141,21 @@ test "the card says when to throw cheese out, and which age each column counts" 
   var header = ""
   for age in 1..cooler.shelf_life { header.add("{age} wk old ") }
   expect printed[5].words().list().join(" ") == header + "Order Price Waste Sellout"
+}
+
+test "the card says when an order arrives, and which week each column of wheels counts" (
+  seed: u32,
+) {
+  problem = ordered_ahead(seed)
+  cooler = problem.cooler
+  paragraphs = card_for(problem, is_merged: true).split_text("\n\n").list()
+  expect paragraphs[1].contains("throw out what you've had for {cooler.shelf_life} week")
+  expect paragraphs[1].contains("arrive {cooler.lead_time} week")
+
+  var header =
+    ["Due now ", "Due in 1 wk ", "Due in 2 wk ", "Due in 3 wk "][..cooler.lead_time].join("")
+  for age in 1..cooler.shelf_life { header.add("{age} wk old ") }
+  expect paragraphs[2].lines()[0].words().list().join(" ") == header + "Order Price Waste Sellout"
 }
 
 const labels: List<Text> = ["Profit", "Ordered", "Sold", "Waste", "Sellouts", "Markdowns"]
@@ -183,6 +204,16 @@ test "with cents and uneven odds, the card earns the best profit from any stock"
 
 test "the card is as good when hardly anybody pays the full price" (seed: u32) {
   problem = overpriced(seed)
+  rows = read_rows(card_for(problem, is_merged: true))
+  stall = Stall.new(problem, has_surprises: true)
+  expect stall.is_best(stock => look_up(rows, stock), allowance(problem))
+  expect stall.improvement(stock => look_up(rows, stock), allowance(problem)) == none
+}
+
+test "with a lead time, the card earns the best profit from any stock, and has no poor line" (
+  seed: u32,
+) {
+  problem = ordered_ahead(seed)
   rows = read_rows(card_for(problem, is_merged: true))
   stall = Stall.new(problem, has_surprises: true)
   expect stall.is_best(stock => look_up(rows, stock), allowance(problem))
@@ -254,6 +285,10 @@ test "with cents and uneven odds, following the card gives the averages that it 
   expect_printed_averages(varied(seed))
 }
 
+test "with a lead time too, following the card gives the averages that it prints" (seed: u32) {
+  expect_printed_averages(ordered_ahead(seed))
+}
+
 test "averages that never settle are those of the second thousand years" {
   expect_printed_averages(drifting())
 }
@@ -307,4 +342,11 @@ test "the varied problems often have cents, rare weeks, markdowns and ranges" {
   expect cards.count(rows => rows[0].action.order > 0) > 50
   expect cards.count(rows => Set.of(rows.map(row => row.price)).size == 2) > 30
   expect cards.count(rows => rows.any(row => row.waste.low < row.waste.high)) > 30
+}
+
+test "the problems with a lead time often have orders and markdowns" {
+  cards =
+    List.filled_by(100, seed => read_rows(card_for(ordered_ahead(u32(seed)), is_merged: true)))
+  expect cards.count(rows => rows[0].action.order > 0) > 50
+  expect cards.count(rows => Set.of(rows.map(row => row.price)).size == 2) > 30
 }

@@ -7,8 +7,8 @@ import ./stock { Stock }
 // The stocks whose numbers are in `first..end`.
 pub data Line { first: Size, end: Size }
 
-// Whether a seller with this stock would stop at this line. It shows a range for each age, from its
-// first stock's count to its last one's.
+// Whether a seller with this stock would stop at this line. It shows a range for each column, from
+// its first stock's count to its last one's.
 pub spec fn Line.matches(self, stocks: [Stock], stock: [Size]) -> Bool {
   @first < @end <= stocks.size and is_between(stock, stocks[@first], stocks[@end - 1])
 }
@@ -93,7 +93,7 @@ pub fn merged(stocks: [Stock], actions: [Action]) -> List<Line> {
   lines
 }
 
-// The stocks of a line differ at just one age, where they count up by one wedge at a time.
+// The stocks of a line differ in just one column, where they count up by one at a time.
 fn longest_line(stocks: [Stock], actions: [Action], first: Size) -> Line {
   require first < stocks.size, actions.size == stocks.size
   claim result.first == first and result.is_exact(stocks, actions)

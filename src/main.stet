@@ -3,7 +3,7 @@
 import cli
 import io
 import ./card
-import ./cooler { Cooler, Quantity, ShelfLife }
+import ./cooler { Cooler, LeadTime, Quantity, ShelfLife }
 import ./demand { Demand }
 import ./lines
 import ./model { Model, TooManyLevels, TooManyStates, max_outcomes, max_states }
@@ -21,6 +21,7 @@ data Options {
   demand: Demand,              // wedges wanted in a week, with percent odds, as in 4:25,8:50,12:25
   markdown_price: Money,       // the reduced price of a wedge
   markdown_demand: Demand,     // the same odds, for a week at the reduced price
+  lead_time: LeadTime = 0,     // how many weeks an order takes to arrive
   every_stock: Bool,           // give each stock its own line, in place of ranges
 } where markdown_price < price, "--markdown-price has to be below --price"
 
@@ -32,6 +33,7 @@ Options is cli.Cli {
   demand as "--demand ODDS"
   markdown_price as "--markdown-price AMOUNT"
   markdown_demand as "--markdown-demand ODDS"
+  lead_time as "--lead-time WEEKS"
 }
 
 fn Options.problem(self) -> Problem {
@@ -40,6 +42,7 @@ fn Options.problem(self) -> Problem {
       wheels: @cooler,
       wedges_per_wheel: @wedges_per_wheel,
       shelf_life: @shelf_life,
+      lead_time: @lead_time,
     },
     wheel_cost: @wheel_cost,
     full: Offer { price: @price, demand: @demand },
@@ -47,12 +50,20 @@ fn Options.problem(self) -> Problem {
   }
 }
 
-fn refuse_states(refusal: TooManyStates) -> u8 {
-  count = refusal.count.map(states => states.with_commas()) else "too many to count"
-  io.print_error(
-    "cheese-card: too many stock states ({count}, and the limit is {max_states.with_commas()}).\n"
-      + "Try a smaller --cooler, a shorter --shelf-life or fewer --wedges-per-wheel."
-  )
+fn refuse_states(refusal: TooManyStates, lead_time: LeadTime) -> u8 {
+  limit = max_states.with_commas()
+  if lead_time > 0 {
+    io.print_error(
+      "cheese-card: too many stock states (over the limit of {limit}).\n"
+        + "Try a smaller --cooler, a shorter --lead-time or --shelf-life, or fewer --wedges-per-wheel."
+    )
+  } else {
+    count = refusal.count.map(states => states.with_commas()) else "too many to count"
+    io.print_error(
+      "cheese-card: too many stock states ({count}, and the limit is {limit}).\n"
+        + "Try a smaller --cooler, a shorter --shelf-life or fewer --wedges-per-wheel."
+    )
+  }
 
   1
 }
@@ -83,7 +94,7 @@ fn run(max_work: Size) -> u8 {
   options = cli.read<Options>("cheese-card") catch e { return cli.report(e) }
   model = Model.new(options.problem()) catch e {
     return match e {
-      TooManyStates(refusal) => refuse_states(refusal)
+      TooManyStates(refusal) => refuse_states(refusal, options.lead_time)
       TooManyLevels(refusal) => refuse_levels(refusal)
     }
   }

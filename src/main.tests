@@ -58,9 +58,57 @@ test "stocks with the same action share a line" with scenarios {
   })
 }
 
+// By hand: each week sells two wedges, so she orders a wheel unless two will be left for next week.
+// That earns 20 - 6 a week.
+test "a whole card, with a lead time" with scenarios {
+  expected = """
+    Cheese card: room for 2 wheels of 2 wedges, at 6.00 a wheel
+
+    Each week, throw out what you've had for 2 weeks, and find the wheels that
+    are due and the wedges that are left below. This week's delivery counts
+    under Due now, and not among the wedges left. Order that many wheels, to
+    arrive 1 week later, and sell the oldest first.
+
+    Due now  1 wk old  Order  Price    Waste     Sellout
+          0       0-4      1  10.00  0.0-2.0  0.0-100.0%
+          1       0-1      1  10.00      0.0        0.0%
+          1         2      0  10.00      0.0        0.0%
+          2         0      0  10.00      0.0        0.0%
+
+    Waste is the wedges you can expect to throw out at the end of that week.
+    Sellout is the chance that somebody wants a wedge and you have none.
+
+    In the long run, starting with an empty cooler and nothing on order:
+      Profit     14.00  a week
+      Ordered     1.00  wheels a week
+      Sold        2.00  wedges a week
+      Waste       0.00  wedges a week
+      Sellouts    0.0%  of weeks
+      Markdowns   0.0%  of weeks
+
+    The card covers 9 stocks. Profit settled after 16 rounds.
+
+    """
+  with_tool(() => {
+    expect run_command("{tiny} --demand 2:100 --markdown-price 1 --lead-time 1")
+      == CommandResult { stdout: expected }
+  })
+}
+
+test "a lead time of 0 is the same as none" with scenarios {
+  with_tool(() => {
+    expect run_command("{tiny} --lead-time 0") == run_command(tiny)
+  })
+}
+
 test "the card says so if the cheese doesn't pay" with scenarios {
   with_tool(() => {
-    expect run_command("{tiny} --wheel-cost 21").stdout.contains("it doesn't pay to start stocking")
+    for weeks in 0..=4 {
+      command = "{tiny} --lead-time {weeks}"
+      expect run_command("{command} --wheel-cost 21").stdout
+        .contains("it doesn't pay to start stocking")
+      expect not run_command(command).stdout.contains("it doesn't pay")
+    }
   })
 }
 
@@ -96,6 +144,24 @@ test "too many states are refused, with no card" with scenarios {
   })
 }
 
+test "a lead time can make too many states, or too many for the levels of demand" with scenarios {
+  odds = List.filled_by(1000, wedges => "{wedges}:0.1").join(",")
+  with_tool(() => {
+    expect run_command("{tiny} --wedges-per-wheel 16 --shelf-life 6 --cooler 10 --lead-time 1")
+      == CommandResult {
+        exit_code: 1,
+        stderr: "cheese-card: too many stock states (over the limit of 250,000).\n"
+          + "Try a smaller --cooler, a shorter --lead-time or --shelf-life, or fewer --wedges-per-wheel.\n",
+      }
+
+    refused = run_command("{tiny} --shelf-life 1 --cooler 499 --lead-time 1 --demand {odds}")
+    expect refused.exit_code == 1 and refused.stdout == ""
+    expect refused.stderr.contains(
+      "too many levels of demand (1,001, and the limit for 250,000 states"
+    )
+  })
+}
+
 test "one level of demand too many for the states is refused, with no card" with scenarios {
   odds = List.filled_by(1000, wedges => "{wedges}:0.1").join(",")
   with_tool(() => {
@@ -127,6 +193,8 @@ test "a mistake in the options is named" with scenarios {
     expect run_command("") == usage_error("--wheel-cost is needed")
     expect run_command("{tiny} --cooler 0") == usage_error("--cooler must be 1 to 1000000")
     expect run_command("{tiny} --shelf-life 0") == usage_error("--shelf-life must be 1 to 52")
+    expect run_command("{tiny} --lead-time 5") == usage_error("--lead-time must be 0 to 4")
+    expect run_command("{tiny} --lead-time -1") == usage_error("--lead-time must be 0 to 4")
     expect run_command("{tiny} --price -1") == usage_error("--price must be 0 to 1000000000")
     expect run_command("{tiny} --price 9.999")
       == usage_error("--price has to be a number with at most 2 decimal places")
