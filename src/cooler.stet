@@ -101,6 +101,26 @@ fn Cooler.most_after(self, first: [Size]) -> Size {
   most
 }
 
+pub type Misfit = cut_out_of_turn | overfills
+
+// Says why the cooler can't hold this stock, or returns none if it can.
+pub fn Cooler.misfit(self, stock: [Size]) -> Misfit? {
+  require stock.size == @columns()
+  claim (result is none) == @can_hold(stock)
+  claim (result == :cut_out_of_turn) == not @is_cut_oldest_first(stock)
+
+  on_hand = stock[@lead_time..]
+  if on_hand.find_where(wedges => wedges % @wedges_per_wheel != 0) is some(cut) {
+    if on_hand[cut + 1..].any(wedges => wedges > 0) { return :cut_out_of_turn }
+  }
+
+  for column, count in stock {
+    if count > @most_after(stock[..column]) { return :overfills }
+  }
+
+  none
+}
+
 // Returns the wheels that arrive this week.
 pub fn Cooler.delivery(self, stock: [Size], order: Size) -> Size {
   if @lead_time == 0 { order } else { stock[0] }
