@@ -2,7 +2,7 @@
 
 import unicode
 import ./cooler { Cooler }
-import ./lines { Line, are_exact }
+import ./lines { Line, are_exact, one_for_each }
 import ./model { Model }
 import ./outlook { Outlook }
 import ./problem { Action, Problem }
@@ -16,11 +16,33 @@ pub fn text(model: Model, policy: Policy, lines: [Line], outlook: Outlook) -> Te
 
   [
     instructions(model.problem),
-    lookup_table(model, policy.actions, lines),
+    lookup_table(model.problem.cooler, body(model, policy.actions, lines)),
     legend,
     summary(model.problem.cooler, outlook),
     footer(model, policy, outlook),
   ].join("\n")
+}
+
+// Returns just the table's header and this stock's line.
+pub fn line_for(model: Model, actions: [Action], stock: Stock) -> Text {
+  proved require model.problem.cooler.can_hold(stock) and model.allows_all(actions)
+  claim terminates
+
+  lookup_table(model.problem.cooler, [row_for(model, actions, stock)])
+}
+
+fn row_for(model: Model, actions: [Action], stock: Stock) -> List<Text> {
+  proved require model.problem.cooler.can_hold(stock) and model.allows_all(actions)
+
+  // Each cell is the same as on the card that has a line for every stock.
+  claim every at, listed in model.stocks {
+    if listed == stock {
+      result == body(model, actions, one_for_each(model.stocks))[at]
+    }
+  }
+
+  at = model.stocks.find(stock) else panic("every stock is listed")
+  cells(model.problem, model.stocks[at..at + 1], actions[at])
 }
 
 fn instructions(problem: Problem) -> Text {
@@ -52,16 +74,12 @@ fn routine(cooler: Cooler) -> Text {
     """
 }
 
-fn lookup_table(model: Model, actions: [Action], lines: [Line]) -> Text {
-  proved require are_exact(lines, model.stocks, actions)
-
-  cooler = model.problem.cooler
+fn lookup_table(cooler: Cooler, take rows: List<List<Text>>) -> Text {
   var header = List.filled_by(cooler.lead_time, weeks => due_label(weeks))
   for age in 1..cooler.shelf_life { header.push("{age} wk old") }
   header.extend(["Order", "Price", "Waste", "Sellout"])
 
-  rows = [header] + body(model, actions, lines)
-  unicode.format_table(rows, List.filled(header.size, unicode.Align.right))
+  unicode.format_table([header] + rows, List.filled(header.size, unicode.Align.right))
 }
 
 fn due_label(weeks: Size) -> Text {

@@ -2,16 +2,25 @@
 
 import cli
 import io
+import system
 import ./card
 import ./cooler { Cooler, LeadTime, Quantity, ShelfLife }
 import ./demand { Demand }
 import ./lines
+import ./lookup
 import ./model { Model, TooManyLevels, TooManyStates, max_outcomes, max_states }
 import ./outlook
 import ./problem { Money, Offer, Problem }
-import ./solver
+import ./solver { Policy }
+import ./stock { Stock }
 
 // Prints a card with the best weekly order and price for a soft cheese, for each stock on hand.
+//
+// With --lead-time, it only orders what will fit on the day it arrives, even if nothing sells until
+// then, and has a column for each week's wheels due.
+//
+// With --stock or --coming, it prints just that stock's line. Each takes a number for each of its
+// columns on the card. Give both, unless one has no columns.
 data Options {
   wheel_cost: Money,           // what you pay for a wheel
   wedges_per_wheel: Quantity,  // how many wedges you cut from it
@@ -23,6 +32,8 @@ data Options {
   markdown_demand: Demand,     // the same odds, for a week at the reduced price
   lead_time: LeadTime = 0,     // how many weeks an order takes to arrive
   every_stock: Bool,           // give each stock its own line, in place of ranges
+  stock: Text?,                // look up these wedges left, by age, one week old first, as in 8,12
+  coming: Text?,               // look up these wheels due, this week's delivery first, as in 0,1
 } where markdown_price < price, "--markdown-price has to be below --price"
 
 Options is cli.Cli {
@@ -34,6 +45,8 @@ Options is cli.Cli {
   markdown_price as "--markdown-price AMOUNT"
   markdown_demand as "--markdown-demand ODDS"
   lead_time as "--lead-time WEEKS"
+  stock as "--stock WEDGES"
+  coming as "--coming WHEELS"
 }
 
 fn Options.problem(self) -> Problem {
@@ -48,6 +61,12 @@ fn Options.problem(self) -> Problem {
     full: Offer { price: @price, demand: @demand },
     reduced: Offer { price: @markdown_price, demand: @markdown_demand },
   }
+}
+
+// Returns none if she wants the whole card.
+fn Options.stock_to_look_up(self) -> Stock? {
+  if @stock is none and @coming is none { return none }
+  lookup.read_stock(@problem().cooler, @coming, @stock)
 }
 
 fn refuse_states(refusal: TooManyStates, lead_time: LeadTime) -> u8 {
@@ -88,10 +107,26 @@ fn give_up(unsettled: solver.Unsettled) -> u8 {
   4
 }
 
+fn whole_card(model: Model, policy: Policy, has_every_stock: Bool) -> Text {
+  proved require model.allows_all(policy.actions)
+
+  shown = if has_every_stock {
+    lines.one_for_each(model.stocks)
+  } else {
+    lines.merged(model.stocks, policy.actions)
+  }
+
+  card.text(model, policy, shown, outlook.long_run(model, policy.actions))
+}
+
 fn main() -> u8 { run(solver.max_work) }
 
 fn run(max_work: Size) -> u8 {
   options = cli.read<Options>("cheese-card") catch e { return cli.report(e) }
+  wanted = options.stock_to_look_up() catch e {
+    return cli.report(cli.invalid("cheese-card", system.unquoted_line(e.message)))
+  }
+
   model = Model.new(options.problem()) catch e {
     return match e {
       TooManyStates(refusal) => refuse_states(refusal, options.lead_time)
@@ -100,13 +135,12 @@ fn run(max_work: Size) -> u8 {
   }
 
   policy = solver.solve(model, max_work) catch e { return give_up(e) }
-  shown = if options.every_stock {
-    lines.one_for_each(model.stocks)
+  text = if wanted is some(stock) {
+    card.line_for(model, policy.actions, stock)
   } else {
-    lines.merged(model.stocks, policy.actions)
+    whole_card(model, policy, options.every_stock)
   }
 
-  text = card.text(model, policy, shown, outlook.long_run(model, policy.actions))
   io.write_stdout(text) catch e {
     return io.report(3, "cheese-card: the card is incomplete: {e}")
   }

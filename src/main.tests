@@ -147,7 +147,7 @@ test "too many states are refused, with no card" with scenarios {
 test "a lead time can make too many states, or too many for the levels of demand" with scenarios {
   odds = List.filled_by(1000, wedges => "{wedges}:0.1").join(",")
   with_tool(() => {
-    expect run_command("{tiny} --wedges-per-wheel 16 --shelf-life 6 --cooler 10 --lead-time 1")
+    expect run_command("{stall} --wedges-per-wheel 16 --shelf-life 6 --cooler 10 --lead-time 1")
       == CommandResult {
         exit_code: 1,
         stderr: "cheese-card: too many stock states (over the limit of 250,000).\n"
@@ -202,5 +202,100 @@ test "a mistake in the options is named" with scenarios {
       == usage_error("--markdown-price has to be below --price")
     expect run_command("{tiny} --demand 1:50,2:40")
       == usage_error("--demand must list WEDGES:PERCENT, adding up to 100, as in 4:25,8:50,12:25")
+  })
+}
+
+const stall: Text = "--wheel-cost 28.00 --wedges-per-wheel 8 --shelf-life 3 --cooler 3"
+  + " --price 7.00 --demand 2:10,5:30,8:30,11:20,15:10"
+  + " --markdown-price 5.00 --markdown-demand 7:20,11:30,15:30,20:20"
+
+fn expect_line(options: Str, header: Str, line: Str) {
+  expect run_command("{stall} {options}") == CommandResult { stdout: "{header}\n{line}\n" }
+}
+
+test "a lookup prints the header and one line, no wider than they need" with scenarios {
+  with_tool(() => {
+    expect_line(
+      "--stock 8,12",
+      "1 wk old  2 wk old  Order          Price  Waste  Sellout",
+      "       8        12      0  markdown 5.00    1.3     0.0%",
+    )
+
+    expect_line(
+      "--lead-time 1 --coming 1 --stock 0,3",
+      "Due now  1 wk old  2 wk old  Order  Price  Waste  Sellout",
+      "      1         0         3      1   7.00    0.1    10.0%",
+    )
+
+    expect_line(
+      "--lead-time 1 --coming 0 --stock 0,20",
+      "Due now  1 wk old  2 wk old  Order          Price  Waste  Sellout",
+      "      0         0        20      2  markdown 5.00    6.8     0.0%",
+    )
+
+    expect_line(
+      "--lead-time 2 --coming 0,1 --stock 8,3",
+      "Due now  Due in 1 wk  1 wk old  2 wk old  Order  Price  Waste  Sellout",
+      "      0            1         8         3      1   7.00    0.1    10.0%",
+    )
+
+    expect_line(
+      "--shelf-life 1 --lead-time 3 --coming 2,3,1",
+      "Due now  Due in 1 wk  Due in 2 wk  Order          Price  Waste  Sellout",
+      "      2            3            1      1  markdown 5.00    3.6    20.0%",
+    )
+  })
+}
+
+test "looking up each stock gives the cells that --every-stock gives it" with scenarios {
+  (lead_time, shelf_life) = each((0, 3), (1, 3), (2, 2), (3, 1), (4, 2))
+  command = "{tiny} --lead-time {lead_time} --shelf-life {shelf_life}"
+  with_tool(() => {
+    card = run_command("{command} --every-stock").stdout
+    rows = card.split_text("\n\n").list()[2].lines().map(line => line.words().list())
+    for cells in rows[1..] {
+      var lists = ""
+      if lead_time > 0 { lists.add(" --coming {cells[..lead_time].join(",")}") }
+      if shelf_life > 1 {
+        lists.add(" --stock {cells[lead_time..][..shelf_life - 1].join(",")}")
+      }
+
+      printed = run_command(command + lists).stdout
+      expect printed.lines().map(line => line.words().list()) == [rows[0], cells]
+    }
+  })
+}
+
+test "--every-stock makes no difference to a lookup" with scenarios {
+  with_tool(() => {
+    expect run_command("{tiny} --stock 0 --every-stock") == run_command("{tiny} --stock 0")
+  })
+}
+
+test "a stock that isn't on the card is refused, with the reason" with scenarios {
+  with_tool(() => {
+    expect run_command("{stall} --lead-time 2 --coming 1,2 --stock 3,0") == usage_error(
+      "that much cheese would overfill the cooler, this week or when a delivery comes"
+    )
+    expect run_command("{stall} --lead-time 1 --coming 0 --stock 3,5")
+      == usage_error("--stock has a cut wheel beside older wedges, which would have sold first")
+    expect run_command("{stall} --lead-time 1 --stock 0,0")
+      == usage_error("--coming is needed to look up a line")
+    expect run_command("{stall} --lead-time 1 --coming 0")
+      == usage_error("--stock is needed to look up a line")
+    expect run_command("{stall} --coming 0 --stock 0,0")
+      == usage_error("--coming can't be given, since this card has no columns for it")
+    expect run_command("{tiny} --stock -1")
+      == usage_error("--stock must list 1 whole number: one for each age on the card")
+  })
+}
+
+test "a lookup is checked before the limits and the solving, and is then held to them"
+    with scenarios {
+  scenarios.run(hurried_main, autostart: false, () => {
+    expect run_command("{tiny} --stock 5").exit_code == 2
+    expect run_command("{tiny} --stock 4").exit_code == 4
+    expect run_command("{tiny} --cooler 500 --stock 1001").exit_code == 2
+    expect run_command("{tiny} --cooler 500 --stock 1000").exit_code == 1
   })
 }
