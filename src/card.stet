@@ -35,14 +35,18 @@ fn row_for(model: Model, actions: [Action], stock: Stock) -> List<Text> {
   proved require model.problem.cooler.can_hold(stock) and model.allows_all(actions)
 
   // Each cell is the same as on the card that has a line for every stock.
-  claim every at, listed in model.stocks {
-    if listed == stock {
-      result == body(model, actions, one_for_each(model.stocks))[at]
+  claim if body(model, actions, one_for_each(model.stocks)) returns rows {
+    every at, listed in model.stocks {
+      if listed == stock { result == rows[at] }
     }
   }
 
   at = model.stocks.find(stock) else panic("every stock is listed")
-  cells(model.problem, model.stocks[at..at + 1], actions[at])
+  prove every other, listed in model.stocks {
+    if listed == stock { other == at }
+  }
+
+  row_of(model, actions, Line { first: at, end: at + 1 })
 }
 
 fn instructions(problem: Problem) -> Text {
@@ -98,7 +102,15 @@ fn body(model: Model, actions: [Action], lines: [Line]) -> List<List<Text>> {
       )
   }
 
-  lines.map(line => cells(model.problem, model.stocks[line.first..line.end], actions[line.first]))
+  claim every at, line in lines { result[at] == row_of(model, actions, line) }
+
+  lines.map(line => row_of(model, actions, line))
+}
+
+fn row_of(model: Model, actions: [Action], line: Line) -> List<Text> {
+  proved require line.first < line.end <= model.stocks.size
+
+  cells(model.problem, model.stocks[line.first..line.end], actions[line.first])
 }
 
 // Whether a row begins with the ranges that `Line.matches` goes by, and then the order.

@@ -1,6 +1,8 @@
 // What fits in the cooler, this week and when each delivery comes, and every stock that it can
 // hold.
 
+part proofs/cooler
+
 import ./counting
 import ./stock { Stock, Week, play_week }
 
@@ -88,14 +90,32 @@ pub fn Cooler.room(self, stock: [Size]) -> Size {
 fn Cooler.most_after(self, first: [Size]) -> Size {
   proved require @can_begin_with(first) and first.size < @columns()
   claim every count: Size { @can_begin_with(first + [count]) == (count <= result) }
+  claim result <= @capacity()
 
   on_hand = first[min(@lead_time, first.size)..]
   if on_hand.any(wedges => wedges % @wedges_per_wheel != 0) { return 0 }
 
   var most = @capacity()
   for week in 0..@lead_time + 1 {
+    invariant 0 <= most <= @capacity()
+    invariant every count: Size {
+      (count <= most) == (count <= @capacity() and @fits_until(first + [count], week))
+    }
+
+    prove every count: Size {
+      @load(first + [count], week) == @load(first, week) + count * @weight(first.size, week)
+    } by {
+      one_more_column(self, first, count, week)
+    }
+
     weight = @weight(first.size, week)
     if weight > 0 { most = min(most, @space(first, week) / weight) }
+  }
+
+  prove every count: Size {
+    if @never_overfills(first + [count]) { count <= @capacity() }
+  } by {
+    one_more_column(self, first, count, if first.size < @lead_time { first.size } else { 0 })
   }
 
   most
@@ -115,6 +135,10 @@ pub fn Cooler.misfit(self, stock: [Size]) -> Misfit? {
   }
 
   for column, count in stock {
+    invariant @can_begin_with(stock[..column])
+
+    prove stock[..column + 1] == stock[..column] + [count]
+    proof less_fits_too(self, stock, column + 1)
     if count > @most_after(stock[..column]) { return :overfills }
   }
 
@@ -131,6 +155,7 @@ pub inline fn Cooler.play(self, stock: [Size], order: Size, wanted: Size) -> Wee
   // The order joins the back of the line. The wheels at its front arrive, and they and the wedges
   // on hand are all that can be sold. The rest of the line comes a week nearer.
   spec line = stock[..@lead_time] + [order]
+  claim result.left.size == stock.size
   claim result.left[..@lead_time] == line[1..]
   claim Week { ..result, left: result.left[@lead_time..] }
     == play_week(stock[@lead_time..], line[0] * @wedges_per_wheel, wanted)
@@ -144,12 +169,16 @@ pub inline fn Cooler.play(self, stock: [Size], order: Size, wanted: Size) -> Wee
 pub spec fn Cooler.states(self) -> Int { @states_from([]) }
 
 // The states of all the stocks that begin with these columns.
-spec fn Cooler.states_from(self, first: [Size]) -> Int {
-  decreases max(@columns() - first.size, 0)
+spec fn Cooler.states_from(self, first: [Size]) -> Int { @states_onward(first, 0) }
 
-  if not @can_begin_with(first) { return 0 }
-  if first.size >= @columns() { return @order_count(first) }
-  range_list(0, @capacity() + 1).sum(count => @states_from(first + [count]))
+// The same, for those that have at least this many in the next column.
+spec fn Cooler.states_onward(self, first: [Size], least: Size) -> Int {
+  decreases (max(@columns() - first.size, 0), max(@capacity() + 1 - least, 0))
+  claim result >= 0
+
+  if first.size >= @columns() { return max(@order_count(first), 0) }
+  if least > @capacity() or not @can_begin_with(first + [least]) { return 0 }
+  @states_onward(first + [least], 0) + @states_onward(first, least + 1)
 }
 
 // How many different orders a stock has room for, including none at all.
@@ -208,6 +237,8 @@ fn Cooler.count_from(self, first: [Size], limit: Size) -> Size? {
 
   var states = 0
   for count in 0..@most_after(first) + 1 {
+    invariant 0 <= states <= limit and states + @states_onward(first, count) == @states_from(first)
+
     states += try @count_from(first + [count], limit - states)
   }
 
@@ -278,6 +309,8 @@ fn Cooler.with_next_column(self, stocks: [Stock]) -> List<Stock> {
 
   prove every stock: Stock {
     if stock.size == filled + 1 and @can_begin_with(stock) { stocks.has(stock[..filled]) }
+  } by {
+    if stock.size == filled + 1 { less_fits_too(self, stock, filled) }
   }
 
   extended
@@ -305,42 +338,25 @@ fn Cooler.extensions(self, first: Stock) -> List<Stock> {
     prove stocks[stock[first.size]] == stock
   }
 
+  proof states_add_up(self, first, stocks.map(stock => @states_from(stock)), 0)
+
   stocks
-}
-
-proof fn formula_is_right(cooler: Cooler, first: [Size]) {
-  require cooler.lead_time == 0, cooler.can_begin_with(first), first.size <= cooler.columns()
-  decreases cooler.columns() - first.size
-
-  spec space = cooler.capacity() - first.sum()
-  spec older = cooler.columns() - first.size
-  claim cooler.states_from(first) == counting.states_in_space(space, cooler.wedges_per_wheel, older)
-
-  cut_shows_in_total(cooler, first)
-  if older > 0 and space % cooler.wedges_per_wheel == 0 {
-    counts = range_list(0, space + 1).map(wedges => cooler.states_from(first + [wedges]))
-    counting.one_more_age(counts, cooler.wedges_per_wheel, older - 1)
-  }
-}
-
-proof fn cut_shows_in_total(cooler: Cooler, stock: [Size]) {
-  require cooler.lead_time == 0, cooler.can_begin_with(stock)
-  claim (stock.sum() % cooler.wedges_per_wheel == 0)
-    == every wedges in stock { wedges % cooler.wedges_per_wheel == 0 }
-
-  if stock.last() is some(oldest) {
-    first = stock[..stock.size - 1]
-    cut_shows_in_total(cooler, first)
-    if oldest > 0 {
-      prove every wedges in first { wedges % cooler.wedges_per_wheel == 0 }
-    }
-  }
 }
 
 // Whatever is ordered and whatever sells, next week's stock is again one that `every_stock` lists.
 pub proof fn no_week_leaves_the_list(cooler: Cooler, stock: Stock, order: Size, wanted: Size) {
   require cooler.can_hold(stock), cooler.has_room(stock, order)
   claim cooler.can_hold(cooler.play(stock, order, wanted).left)
+
+  if cooler.play(stock, order, wanted) returns played {
+    next = played.left
+    prove cooler.is_cut_oldest_first(next)
+    prove every week in 0..cooler.lead_time + 1 {
+      cooler.load(next, week) <= cooler.capacity()
+    } by {
+      a_week_later(cooler, stock, order, next, week)
+    }
+  }
 }
 
 // In any such week, the delivery fits beside the wedges on hand, with a whole place for a cut
@@ -350,4 +366,9 @@ pub proof fn every_delivery_fits(cooler: Cooler, stock: Stock, order: Size) {
 
   spec places = stock[cooler.lead_time..].sum(wedges => wedges.ceil_div(cooler.wedges_per_wheel))
   claim places + cooler.delivery(stock, order) <= cooler.wheels
+
+  on_hand = stock[cooler.lead_time..]
+  places_follow_total(Cooler { ..cooler, lead_time: 0 }, on_hand)
+  prove cooler.load(stock, 0) <= cooler.capacity()
+  prove on_hand.sum() + cooler.delivery(stock, order) * cooler.wedges_per_wheel <= cooler.capacity()
 }

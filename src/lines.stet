@@ -71,7 +71,7 @@ proof fn some_line_has(lines: [Line], stocks: Int, at: Int) {
 
 pub fn one_for_each(stocks: [Stock]) -> List<Line> {
   claim splits(result, stocks.size)
-  claim every line in result { line.end == line.first + 1 }
+  claim every at, line in result { line == Line { first: at, end: at + 1 } }
 
   List.filled_by(stocks.size, at => Line { first: at, end: at + 1 })
 }
