@@ -42,10 +42,6 @@ fn row_for(model: Model, actions: [Action], stock: Stock) -> List<Text> {
   }
 
   at = model.stocks.find(stock) else panic("every stock is listed")
-  prove every other, listed in model.stocks {
-    if listed == stock { other == at }
-  }
-
   row_of(model, actions, Line { first: at, end: at + 1 })
 }
 

@@ -112,6 +112,7 @@ fn Cooler.most_after(self, first: [Size]) -> Size {
     if weight > 0 { most = min(most, @space(first, week) / weight) }
   }
 
+  // A column's cheese is in date in some week, so no count above the capacity fits.
   prove every count: Size {
     if @never_overfills(first + [count]) { count <= @capacity() }
   } by {
@@ -137,7 +138,6 @@ pub fn Cooler.misfit(self, stock: [Size]) -> Misfit? {
   for column, count in stock {
     invariant @can_begin_with(stock[..column])
 
-    prove stock[..column + 1] == stock[..column] + [count]
     proof less_fits_too(self, stock, column + 1)
     if count > @most_after(stock[..column]) { return :overfills }
   }
@@ -205,6 +205,7 @@ fn Cooler.count_by_formula(self) -> Int? {
   // The ways to spread up to `wheels` wheels over the ages: wheels + shelf_life choose shelf_life.
   var spreads = 1
   for ages in 1..=@shelf_life {
+    // This says what the loop has worked out so far.
     invariant spreads == counting.spreads(@wheels, ages - 1)
 
     proof counting.spreads_by_ratio(@wheels, ages)

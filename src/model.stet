@@ -114,7 +114,6 @@ pub fn Model.new(problem: Problem) -> Model {
   first_states = number_states(rooms)
   full = tabulate(problem, :full, stocks, numbers, rooms, first_states)
   reduced = tabulate(problem, :reduced, stocks, numbers, rooms, first_states)
-  prove full.next_stocks.size + reduced.next_stocks.size == states * levels
   Model { problem, stocks, rooms, first_states, full, reduced }
 }
 
@@ -166,6 +165,8 @@ fn tabulate(
   var moves = Moves { chances: levels.map(level => level.chance()), profits: [], next_stocks: [] }
   for at, stock in stocks {
     invariant moves.profits.size == states_in(rooms[..at])
+
+    // The tables are right for the stocks before this one.
     invariant moves.has_weeks(problem, pricing, stocks, first_states, at)
 
     for order in 0..rooms[at] + 1 {

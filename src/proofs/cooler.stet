@@ -23,8 +23,6 @@ proof fn less_fits_too(cooler: Cooler, stock: [Size], columns: Int) {
     prove stock[..columns + 1] == first + [stock[columns]]
     prove every week in 0..cooler.lead_time + 1 {
       cooler.load(first, week) <= cooler.load(stock[..columns + 1], week)
-    } by {
-      one_more_column(cooler, first, stock[columns], week)
     }
   }
 }
@@ -40,10 +38,7 @@ proof fn states_add_up(cooler: Cooler, first: [Size], counts: [Int], least: Size
   decreases counts.size - least
   claim counts[least..].sum() == cooler.states_onward(first, least)
 
-  if least < counts.size {
-    states_add_up(cooler, first, counts, least + 1)
-    prove counts[least..].sum() == counts[least] + counts[least + 1..].sum()
-  }
+  if least < counts.size { states_add_up(cooler, first, counts, least + 1) }
 }
 
 proof fn formula_is_right(cooler: Cooler, first: [Size]) {
@@ -106,9 +101,6 @@ proof fn places_follow_total(cooler: Cooler, stock: [Size]) {
   if stock.last() is some(oldest) {
     younger = stock[..stock.size - 1]
     places_follow_total(cooler, younger)
-    if oldest > 0 {
-      prove every wedges in younger { wedges % size == 0 }
-    }
   }
 }
 
@@ -146,19 +138,15 @@ proof fn a_week_later(cooler: Cooler, stock: Stock, order: Size, next: Stock, we
     if week < life - 1 {
       aging_adds_nothing(stock[weeks..], line[0] * size, next[weeks..], life - 1 - week)
       prove wheels == line[0] + next[..end - 1].sum()
-    } else {
-      prove line[oldest..end] == next[oldest - 1..end - 1]
     }
   }
 
   if week + 1 < weeks {
     load_in_parts(cooler, stock, week + 1)
-    prove line[oldest..end] == stock[oldest..end]
   } else {
     load_in_parts(cooler, stock, weeks)
     prove wheels <= stock[max(weeks + 1 - life, 0)..weeks].sum() + order
     prove wheels * size <= stock[max(weeks + 1 - life, 0)..weeks].sum() * size + order * size
-    prove wedges <= stock[weeks..][..max(life - 1 - weeks, 0)].sum()
   }
 }
 
