@@ -54,21 +54,66 @@ With 8 wedges from last week and 12 from the week before, she orders nothing and
 range under Waste or Sellout runs from the lowest to the highest for that line's stocks. Add
 `--every-stock` to give each stock its own line and figures.
 
+## Ordering ahead
+That card is for wheels that arrive as soon as they're ordered. If they take from 1 to 4 weeks, add
+`--lead-time WEEKS`. Each week she throws out what has expired, takes the delivery that's due,
+chooses the price, orders, and sells. A wheel's shelf life counts from the week it arrives.
+
+The card gains a column for each week of lead time, which counts the wheels due, soonest first. With
+`--lead-time 1`, the example earns 24.85 a week, and its card begins:
+
+```
+Each week, throw out what you've had for 3 weeks, and find the wheels that
+are due and the wedges that are left below. This week's delivery counts
+under Due now, and not among the wedges left. Order that many wheels, to
+arrive 1 week later, and sell the oldest first.
+
+Due now  1 wk old  2 wk old  Order          Price     Waste      Sellout
+      0         0      0-10      2           7.00   0.0-3.1  30.0-100.0%
+      0         0     11-24      2  markdown 5.00  0.8-11.3    0.0-45.0%
+      0       1-8         0      2           7.00       0.0  30.0-100.0%
+```
+
+An order has to fit on the day it arrives, even if nothing sells until then. That counts every
+wheel, on hand or on order, that would still be in date that day, with a whole place for a cut one.
+The card covers each count of wedges with every set of wheels due that wouldn't overfill the cooler
+in any week. Waste and Sellout are still this week's, and count the wheels due now.
+
+## Looking up this week's line
+To print just one stock's line, give `--stock` the wedges left, one week old first, and `--coming`
+the wheels due, soonest first. Adding `--lead-time 1 --coming 1 --stock 0,3` to the example prints:
+
+```
+Due now  1 wk old  2 wk old  Order  Price  Waste  Sellout
+      1         0         3      1   7.00    0.1    10.0%
+```
+
+Each list has a whole number for each of its columns. Give both, except that there's no `--coming`
+with a lead time of 0, and no `--stock` with a shelf life of 1. It's a mistake to give wedges that
+selling the oldest first can't leave, such as two cut wheels, or so much that it would overfill the
+cooler, this week or when a delivery comes. A lookup still solves the whole problem.
+
+## Exit codes and limits
 It exits with 1 if the problem is too large, 2 for a mistake in the options, 3 if the card couldn't
 be written, and 4 if the profit wouldn't settle. A problem can have 250,000 states, and with that
-many, 1,000 levels of demand between its two prices. With a few levels, it then usually takes a few
-seconds. It can take minutes with hundreds, or if two plans earn almost the same, or if demand varies
-by only a sliver of a wheel. The solver gives up after roughly 5 to 15 minutes. NOTES.md has what it
-assumes about the stall.
+many, 1,000 levels of demand between its two prices. Each week of lead time multiplies the states.
+With a few levels, the largest problem usually takes a few seconds. It can take minutes with
+hundreds, or if two plans earn almost the same, or if demand varies by only a sliver of a wheel. The
+solver gives up after roughly 5 to 15 minutes. NOTES.md has what it assumes about the stall.
 
 ## What's proved, and what's tested
-Proved, for every input:
+Proved, for every input and any lead time:
 - **Orders.** Unless it gives up, the solver gives each listed stock one action, whose order is whole
-  wheels that fit beside it.
-- **Stocks.** The list has every stock that fits with only its oldest wheel cut, each exactly once,
-  and the empty cooler first. From any of them, no order that fits and no demand leads off the list.
+  wheels that will fit when they arrive, even if nothing sells.
+- **Stocks.** The list has every stock that fits in each week, with only its oldest wheel cut. It has
+  each exactly once, and the empty cooler first. From any of them, no order that fits and no demand
+  leads off the list.
+- **Deliveries.** For every listed stock, this week's delivery fits beside the wedges on hand, with a
+  whole place for a cut wheel. So every delivery does, if she follows the solver's orders.
 - **A week.** The oldest wedges sell first, and no more than there are. The rest grow a week older,
   and those in their last week are thrown out and not carried over. None appears or vanishes.
+  The wheels due now arrive, and no others can be sold. The rest come a week nearer, with the new
+  order behind them. Following a wheel through all of its weeks is only tested.
 - **The solver's tables.** For each stock, each order that fits and each price, they give the stock
   that such a week leaves at each level of demand. They're never read for an order that doesn't fit.
   Their chances and profits are the ones worked out for that same week. Working those out, and
@@ -79,6 +124,9 @@ Proved, for every input:
 - **Lines.** A stock that the cooler can hold falls within the ranges of exactly one line, and any
   other stock within none. That line's cells have those ranges, and that stock's order and price. Its
   other cells, the words around them, and laying it all out as a page, are only tested.
+- **Lookups.** Once its lists are read, a stock is accepted just when the cooler can hold it. Its
+  line has the same cells, figures included, as its line on a card with a line for every stock.
+  Reading the lists, the header and the layout are only tested.
 - **Ending.** Listing the stocks, solving, averaging, merging the lines and making the card's text
   all end. The solver ends because it has a limit on its work. That the profit settles within the
   limit isn't proved, and isn't true of every problem. The rounds of averaging keep to a limit of
@@ -89,7 +137,8 @@ run time. Options are checked as they're read, and every run checks that the pro
 before it prints a card.
 
 Only tested, against a separate model that follows each wedge. The generated problems have cents, odds
-down to 0.01%, and up to 12 wedges, 8 wheels or 8 weeks. This covers the floating-point arithmetic:
+down to 0.01%, and up to 12 wedges, 8 wheels or 8 weeks. Those with a lead time have up to 6 wedges,
+6 wheels or 5 weeks. This covers the floating-point arithmetic:
 - From any stock, no plan earns more a week than the card's, beyond the tolerance in NOTES.md.
 - On no line, however seldom it comes up, would another order or price earn clearly more, if she
   followed the card afterward. With rare weeks, "clearly" can mean a wedge's price or more, and a
@@ -99,6 +148,6 @@ down to 0.01%, and up to 12 wedges, 8 wheels or 8 weeks. This covers the floatin
   the highest, and no further.
 - The long-run profit, waste and sellouts are what following the card gives.
 
-Scripts in test/ run the built program, up to the limit on states, and on a plan that repeats only
-every 1,000 weeks. Those in slow/ reach the limits on levels of demand and on averaging. Run them by
-hand, as in `PROGRAM=tmp/main slow/levels.sh`.
+Scripts in test/ run the built program, up to the limit on states with and without a lead time, and
+on a plan that repeats only every 1,000 weeks. Those in slow/ reach the limits on levels of demand
+and on averaging. Run them by hand, as in `PROGRAM=tmp/main slow/levels.sh`.
