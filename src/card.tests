@@ -257,6 +257,13 @@ test "no line is poor when it takes a rare week to use the spare wedges" {
   expect_no_poor_line(Problem { cooler, wheel_cost: 1.19, full, reduced: offer(0.08, "40:100") })
 }
 
+// With one wheel due now, ordering none is 0.20 ahead after 5,000 weeks, but behind in the end.
+test "a line isn't poor for passing up a gain that a freak week takes back" {
+  cooler = Cooler { wheels: 2, wedges_per_wheel: 5, shelf_life: 4, lead_time: 2 }
+  (full, reduced) = (offer(0.14, "1:100"), offer(0.13, "6:0.04,3:99.96"))
+  expect_no_poor_line(Problem { cooler, wheel_cost: 0.41, full, reduced })
+}
+
 type FewSeeds = u32 where it < 30
 
 // The plain model can't list so large a cooler, so it judges the stocks that fit in a small one.

@@ -212,17 +212,46 @@ pub fn Stall.improvement(self, plan: fn(Stock) -> Action, allowance: F64) -> Imp
     if gap <= allowance / 100.0 or (gap <= allowance and weeks >= 5000.0) { break }
   }
 
+  forgiven = allowance * weeks
+  found = @improvements(followed, later, forgiven)
+  if found.is_empty() { return none }
+
+  // A freak week may yet take a gain back, so it has to last when she looks much further ahead.
+  while weeks < 500_000.0 {
+    added = look_further(followed, edit later)
+    weeks += 0.5
+    if most(added) - least(added) <= allowance / 100.0 { break }
+  }
+
+  lasting = @improvements(followed, later, forgiven)
+  found.first_where(
+    each => lasting.any(other => (other.stock, other.better) == (each.stock, each.better))
+  )
+}
+
+fn Stall.improvements(
+  self,
+  followed: [List<Choice>],
+  later: [F64],
+  forgiven: F64,
+) -> List<Improvement> {
+  var found = List<Improvement>()
   for at, stock in @stocks() {
     planned = best_total(followed[at], later, (_, week) => week.profit)
     for choice in @choices[at] {
       gain = best_total([choice], later, (_, week) => week.profit) - planned
-      if gain > allowance * weeks {
-        return Improvement { stock, planned: followed[at][0].action, better: choice.action, gain }
+      if gain > forgiven {
+        found.push(Improvement {
+          stock,
+          planned: followed[at][0].action,
+          better: choice.action,
+          gain,
+        })
       }
     }
   }
 
-  none
+  found
 }
 
 // A run of weeks under one plan. For each cooler that it begins with, this has the chance that it
