@@ -296,6 +296,13 @@ test "with a lead time too, following the card gives the averages that it prints
   expect_printed_averages(ordered_ahead(seed))
 }
 
+// She orders every fifth week, except when a wheel sells out early, which hardly ever happens.
+test "the averages are right for a cycle that very seldom slips" {
+  cooler = Cooler { wheels: 1, wedges_per_wheel: 6, shelf_life: 5, lead_time: 1 }
+  (full, reduced) = (offer(64_060_269.48, "0:100"), offer(49_029_268.29, "2:3.34,0:8.44,1:88.22"))
+  expect_printed_averages(Problem { cooler, wheel_cost: 108_070_546.56, full, reduced })
+}
+
 test "averages that never settle are those of the second thousand years" {
   expect_printed_averages(drifting())
 }
@@ -328,8 +335,9 @@ fn expect_printed_averages(problem: Problem) {
   card = card_for(problem, is_merged: true)
   rows = read_rows(card)
 
-  // 720,720 weeks are a whole number of any cycle of up to 16.
-  span = if card.contains("taken over 1,000 years") { 1000 * 52 } else { 720_720 }
+  // 720,720 weeks are a whole number of any cycle of up to 16. It takes many of those to even out a
+  // cycle that sometimes slips by a week.
+  span = if card.contains("taken over 1,000 years") { 1000 * 52 } else { 100 * 720_720 }
   weeks = Stall.new(problem).weeks_under(stock => look_up(rows, stock), span)
   for label in labels {
     average = weeks.sum(((action, week)) => week.chance * measure(label, action, week))
