@@ -41,9 +41,9 @@ These hold with any lead time.
 - Waste and Sellout are for this week, and count the wheels due now. The long-run averages start
   with an empty cooler and nothing on order.
 - Figures are rounded, so a sellout in 0.04% of weeks shows as 0.0%.
-- A state is a stock together with an order that fits beside it. So there are more states, which
-  the limit counts, than there are stocks on the card. With a lead time, counting stops at the
-  limit, so a refusal doesn't say how many there are.
+- A state is a stock together with an order that fits beside it. So there are more states, which the
+  limit counts, than there are stocks on the card. With a lead time, counting stops at the limit, so
+  a refusal doesn't say how many there are.
 - The states times the levels of demand are limited to 250 million, which takes about 1 GB. Up to
   500 levels at each price always fit.
 - A lookup solves the whole problem, so it has the card's limits and can give up as the card can. A

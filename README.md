@@ -136,9 +136,9 @@ The proofs are about runs that don't panic or run out of memory. Indexes and ove
 run time. Options are checked as they're read, and every run checks that the profit has settled
 before it prints a card.
 
-Only tested, against a separate model that follows each wedge. The generated problems have cents, odds
-down to 0.01%, and up to 12 wedges, 8 wheels or 8 weeks. Those with a lead time have up to 6 wedges,
-6 wheels or 5 weeks. This covers the floating-point arithmetic:
+Only tested, against a separate model that follows each wedge. The generated problems have cents,
+odds down to 0.01%, and up to 12 wedges, 8 wheels or 8 weeks. Those with a lead time have up to 6
+wedges, 6 wheels or 5 weeks. This covers the floating-point arithmetic:
 - From any stock, no plan earns more a week than the card's, beyond the tolerance in NOTES.md.
 - On no line, however seldom it comes up, would another order or price earn clearly more, if she
   followed the card afterward. With rare weeks, "clearly" can mean a wedge's price or more, and a
