@@ -124,9 +124,9 @@ Proved, for every input and any lead time:
 - **Lines.** A stock that the cooler can hold falls within the ranges of exactly one line, and any
   other stock within none. That line's cells have those ranges, and that stock's order and price. Its
   other cells, the words around them, and laying it all out as a page, are only tested.
-- **Lookups.** Once its lists are read, a stock is accepted just when the cooler can hold it. Its
-  line has the same cells, figures included, as its line on a card with a line for every stock.
-  Reading the lists, the header and the layout are only tested.
+- **Lookups.** A stock is only looked up if the cooler can hold it, and the check for that passes
+  every such stock. Its line has the same cells, figures included, as its line on a card with a line
+  for every stock. Reading the lists, the header and the layout are only tested.
 - **Ending.** Listing the stocks, solving, averaging, merging the lines and making the card's text
   all end. The solver ends because it has a limit on its work. That the profit settles within the
   limit isn't proved, and isn't true of every problem. The rounds of averaging keep to a limit of
