@@ -1,10 +1,15 @@
 # Notes
 
 ## Open questions about the spec
-None. The owner has settled the earlier ones, and their answers are among the other rules.
+- **What should happen when the standing order won't fit?** The ticket says that the card orders at
+  least that many wheels, but rules 1 and 9 say that every order fits, and rule 2 that even a full
+  cooler has a line. Those rules win, so such a line orders all that fits, which may be nothing.
+  The plan assumes that the dairy neither charges for the rest nor sends them later. So it doesn't
+  hold back extra wheels, or mark down, just to keep room for later standing orders. If the dairy
+  does charge, the card's profit is too high by the cost of the wheels that didn't fit.
 
 ## Rules that must always hold
-These hold with any lead time.
+These hold with any lead time and any standing order.
 
 1. I'm only told to order whole wheels, and never more than my cooler has room for.
 2. Whatever stock I end up with, the card has exactly one line for it.
@@ -12,7 +17,7 @@ These hold with any lead time.
 4. Every wedge is sold, thrown out or still in the cooler. None appears or vanishes.
 5. A problem with too many states, or too many levels of demand for its states, is refused before
    any solving begins.
-6. No other way of ordering and marking down earns more in the long run than the card's.
+6. No other plan that keeps to my standing order earns more in the long run than the card's.
 7. The profit, waste and sellouts on the card are what I'd average by following it.
 8. I'm never left waiting forever. If the profit won't settle, I'm told so, and get no card.
 9. If I follow the card, every delivery fits in my cooler on the day it arrives, however little
@@ -20,6 +25,7 @@ These hold with any lead time.
 10. Every wheel that I order arrives once, in the week it's due, and none of it is sold before then
     or after its shelf life.
 11. Looking up a stock tells me just what the card tells me for it.
+12. With a standing order of 0, every card and lookup is exactly as without one.
 
 ## Other rules
 - A week has one price, for every wedge, so a markdown covers all the cheese. The seller picks the
@@ -31,6 +37,8 @@ These hold with any lead time.
 - The shelf life counts the week of delivery, so with 1, nothing is carried over.
 - An order has to fit on the day it arrives, even if nothing sells until then. Every wheel on hand or
   on order counts, if it would still be in date that day. A cut wheel takes up a whole wheel's place.
+- Every line orders at least the standing order, or all that fits if that's less. A standing order
+  that's larger than the cooler is accepted, and then every line orders all that fits.
 - The card covers any count of wedges that selling the oldest first can leave, and not only those
   that the entered demand levels lead to. It has no line for two cut wheels at once. With a lead
   time, a stock is such a count together with the wheels due, and the card covers each one that
