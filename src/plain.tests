@@ -20,7 +20,8 @@ pub type Stall {
   choices: List<List<Choice>> = [],
 }
 
-// With `has_surprises`, it also has the coolers that are left by sales that the odds don't list.
+// With `has_surprises`, it also has the coolers that are left by sales that the odds don't list, or
+// by orders from before the standing order began.
 pub fn Stall.new(problem: Problem, has_surprises: Bool = false) -> Stall {
   var stall = Stall {
     shelf_life: problem.cooler.shelf_life,
@@ -41,6 +42,8 @@ pub fn Stall.new(problem: Problem, has_surprises: Bool = false) -> Stall {
 
     var choices = List<Choice>()
     for order in 0..=problem.cooler.wheels - places_used {
+      // She can only order less than she agreed to if one more wheel wouldn't fit.
+      if order < problem.standing_order and places_used + order < problem.cooler.wheels { continue }
       for pricing in Pricing.all {
         action = Action { order, pricing }
         choices.push(Choice { action, outcomes: stall.outcomes(problem, ages, action) })
@@ -106,7 +109,7 @@ pub fn Stall.stocks(self) -> List<Stock> {
   })
 }
 
-// Returns none if the order doesn't fit.
+// Returns none if the order doesn't fit, or breaks the standing order.
 pub fn Stall.outcomes_of(self, stock: Size, action: Action) -> List<Outcome>? {
   @choices[stock].first_where(choice => choice.action == action)?.outcomes
 }

@@ -11,7 +11,19 @@ pub fn to_float(amount: Money) -> F64 { F64(amount.units) / 100.0 }
 // A price for a wedge, and the demand in a week at that price.
 pub data Offer { price: Money, demand: Demand }
 
-pub data Problem { cooler: Cooler, wheel_cost: Money, full: Offer, reduced: Offer }
+pub type StandingOrder = Int where 0 <= it <= 1_000_000
+
+pub data Problem {
+  cooler: Cooler,
+  wheel_cost: Money,
+  full: Offer,
+  reduced: Offer,
+  standing_order: StandingOrder = 0,  // The wheels that she has agreed to order each week.
+}
+
+// Returns the fewest wheels that she may order, with room for this many. Even a standing order
+// mustn't overfill the cooler.
+pub fn Problem.least_order(self, room: Size) -> Size { min(@standing_order, room) }
 
 pub type Pricing = full | reduced
 

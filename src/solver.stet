@@ -163,7 +163,8 @@ fn best_worth(model: Model, values: [F64], stock: Size) -> F64 {
   proved require stock < model.stocks.size
 
   var best = -F64.infinity()
-  for order in 0..=model.rooms[stock] {
+  room = model.rooms[stock]
+  for order in model.problem.least_order(room)..=room {
     for pricing in Pricing.all {
       best = max(best, worth(model, values, stock, Action { order, pricing }))
     }
@@ -179,7 +180,8 @@ fn choose(model: Model, values: [F64], stock: Size, margin: F64) -> Action {
   claim model.problem.cooler.has_room(model.stocks[stock], result.order)
 
   good_enough = best_worth(model, values, stock) - margin
-  for order in 0..=model.rooms[stock] {
+  room = model.rooms[stock]
+  for order in model.problem.least_order(room)..=room {
     for pricing in Pricing.all {
       action = Action { order, pricing }
       if worth(model, values, stock, action) >= good_enough { return action }

@@ -82,6 +82,16 @@ test "cheese that costs more than it sells for is never ordered" {
   expect actions_for(Problem { ..brie(), wheel_cost: 57 }).all((_, action) => action.order == 0)
 }
 
+test "a standing order is kept even at a loss, as far as it fits" {
+  actions = actions_for(Problem { ..brie(), wheel_cost: 570, standing_order: 1 })
+  expect actions.all((stock, action) => action.order == if stock[0] <= 16 { 1 } else { 0 })
+}
+
+test "a standing order of the whole cooler or more just fills it" {
+  problem = Problem { ..brie(), standing_order: each(3, 4, 1_000_000) }
+  expect actions_for(problem).all((stock, action) => action.order == 3 - stock[0].ceil_div(8))
+}
+
 test "when nothing costs or earns anything, nothing is ordered or marked down" {
   problem = Problem { ..brie(), wheel_cost: 0, full: offer(0, "4:100"), reduced: offer(0, "8:100") }
   expect actions_for(problem).all((_, action) => action == at_full_price(0))
@@ -126,6 +136,12 @@ test "no plan earns more than the policy" (small: Small) { expect_best_policy(sm
 
 test "nor does any plan when an order takes a week" (small: Small) {
   expect_best_policy(with_lead_time(small.problem(), 1))
+}
+
+type FewWheels = Int where 1 <= it <= 3
+
+test "nor does any plan that keeps to a standing order" (small: Small, standing_order: FewWheels) {
+  expect_best_policy(Problem { ..small.problem(), standing_order })
 }
 
 fn expect_best_policy(problem: Problem) {
