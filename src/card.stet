@@ -53,8 +53,14 @@ fn instructions(problem: Problem) -> Text {
     Cheese card: room for {wheels} of {wedges}, at {problem.wheel_cost} a wheel
 
     {routine(cooler)}
-
+    {standing_order_line(problem)}
     """
+}
+
+fn standing_order_line(problem: Problem) -> Text {
+  if problem.standing_order == 0 { return "" }
+  wheels = problem.standing_order.with_noun("wheel", "wheels")
+  "Order includes your standing order of {wheels} a week.\n"
 }
 
 fn routine(cooler: Cooler) -> Text {

@@ -10,7 +10,7 @@ import ./lines
 import ./lookup
 import ./model { Model, TooManyLevels, TooManyStates, max_outcomes, max_states }
 import ./outlook
-import ./problem { Money, Offer, Problem }
+import ./problem { Money, Offer, Problem, StandingOrder }
 import ./solver { Policy }
 import ./stock { Stock }
 
@@ -18,6 +18,9 @@ import ./stock { Stock }
 //
 // With --lead-time, it only orders what will fit on the day it arrives, even if nothing sells until
 // then, and has a column for each week's wheels due.
+//
+// With --standing-order, it orders at least that many wheels each week, even at a loss, and plans
+// the prices around them. Order includes those wheels. If they won't all fit, it orders what will.
 //
 // With --stock or --coming, it prints just that stock's line. Each takes a number for each of its
 // columns on the card. Give both, unless one has no columns.
@@ -31,9 +34,11 @@ data Options {
   markdown_price: Money,       // the reduced price of a wedge
   markdown_demand: Demand,     // the same odds, for a week at the reduced price
   lead_time: LeadTime = 0,     // how many weeks an order takes to arrive
-  every_stock: Bool,           // give each stock its own line, in place of ranges
-  stock: Text?,                // look up these wedges left, by age, one week old first, as in 8,12
-  coming: Text?,               // look up these wheels due, this week's delivery first, as in 0,1
+  // how many wheels you've agreed to order each week
+  standing_order: StandingOrder = 0,
+  every_stock: Bool,  // give each stock its own line, in place of ranges
+  stock: Text?,       // look up these wedges left, by age, one week old first, as in 8,12
+  coming: Text?,      // look up these wheels due, this week's delivery first, as in 0,1
 } where markdown_price < price, "--markdown-price has to be below --price"
 
 Options is cli.Cli {
@@ -45,6 +50,7 @@ Options is cli.Cli {
   markdown_price as "--markdown-price AMOUNT"
   markdown_demand as "--markdown-demand ODDS"
   lead_time as "--lead-time WEEKS"
+  standing_order as "--standing-order WHEELS"
   stock as "--stock WEDGES"
   coming as "--coming WHEELS"
 }
@@ -60,6 +66,7 @@ fn Options.problem(self) -> Problem {
     wheel_cost: @wheel_cost,
     full: Offer { price: @price, demand: @demand },
     reduced: Offer { price: @markdown_price, demand: @markdown_demand },
+    standing_order: @standing_order,
   }
 }
 

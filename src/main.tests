@@ -299,3 +299,146 @@ test "a lookup is checked before the limits and the solving, and is then held to
     expect run_command("{tiny} --cooler 500 --stock 1000").exit_code == 1
   })
 }
+
+test "a whole card, with a standing order" with scenarios {
+  expected = """
+    Cheese card: room for 4 wheels of 8 wedges, at 28.00 a wheel
+
+    Each week, throw out what you've had for 1 week, and find the wedges
+    that are left below. Order that many wheels, and sell the oldest first.
+    Order includes your standing order of 1 wheel a week.
+
+    Order  Price  Waste  Sellout
+        1   7.00    1.5    30.0%
+
+    Waste is the wedges you can expect to throw out at the end of that week.
+    Sellout is the chance that somebody wants a wedge and you have none.
+
+    In the long run, starting with an empty cooler:
+      Profit     17.50  a week
+      Ordered     1.00  wheels a week
+      Sold        6.50  wedges a week
+      Waste       1.50  wedges a week
+      Sellouts   30.0%  of weeks
+      Markdowns   0.0%  of weeks
+
+    The card covers 1 stock. Profit settled after 1 round.
+
+    """
+  with_tool(() => {
+    expect run_command("{stall} --shelf-life 1 --cooler 4 --standing-order 1")
+      == CommandResult { stdout: expected }
+  })
+}
+
+test "a whole card, with a standing order that makes a loss" with scenarios {
+  expected = """
+    Cheese card: room for 4 wheels of 8 wedges, at 28.00 a wheel
+
+    Each week, throw out what you've had for 1 week, and find the wedges
+    that are left below. Order that many wheels, and sell the oldest first.
+    Order includes your standing order of 3 wheels a week.
+
+    Order          Price  Waste  Sellout
+        3  markdown 5.00   10.8     0.0%
+
+    Waste is the wedges you can expect to throw out at the end of that week.
+    Sellout is the chance that somebody wants a wedge and you have none.
+
+    In the long run, starting with an empty cooler:
+      Profit     -18.00  a week
+      Ordered      3.00  wheels a week
+      Sold        13.20  wedges a week
+      Waste       10.80  wedges a week
+      Sellouts     0.0%  of weeks
+      Markdowns  100.0%  of weeks
+
+    The card covers 1 stock. Profit settled after 1 round.
+
+    """
+  with_tool(() => {
+    expect run_command("{stall} --shelf-life 1 --cooler 4 --standing-order 3")
+      == CommandResult { stdout: expected }
+  })
+}
+
+test "with a standing order, she marks down sooner, and orders more where that pays"
+    with scenarios {
+  with_tool(() => {
+    expect_line(
+      "--cooler 6 --standing-order 0 --stock 8,8",
+      "1 wk old  2 wk old  Order  Price  Waste  Sellout",
+      "       8         8      0   7.00    1.5     0.0%",
+    )
+
+    expect_line(
+      "--cooler 6 --standing-order 1 --stock 8,8",
+      "1 wk old  2 wk old  Order          Price  Waste  Sellout",
+      "       8         8      1  markdown 5.00    0.2     0.0%",
+    )
+
+    expect_line(
+      "--cooler 6 --standing-order 1 --stock 0,0",
+      "1 wk old  2 wk old  Order  Price  Waste  Sellout",
+      "       0         0      2   7.00    0.0     0.0%",
+    )
+  })
+}
+
+test "a standing order works with a lead time, even if fewer wheels are due" with scenarios {
+  with_tool(() => {
+    expect_line(
+      "--cooler 6 --lead-time 1 --standing-order 1 --coming 1 --stock 8,8",
+      "Due now  1 wk old  2 wk old  Order          Price  Waste  Sellout",
+      "      1         8         8      1  markdown 5.00    0.2     0.0%",
+    )
+
+    expect_line(
+      "--shelf-life 1 --lead-time 2 --standing-order 2 --coming 1,0",
+      "Due now  Due in 1 wk  Order  Price  Waste  Sellout",
+      "      1            0      2   7.00    1.5    30.0%",
+    )
+  })
+}
+
+// By hand: of the 8 oldest wedges, one is left in the 20% of markdown weeks that sell only 7.
+test "a standing order is cut down to what fits" with scenarios {
+  header = "1 wk old  2 wk old  Order          Price  Waste  Sellout"
+  standing = "--standing-order {each(2, 1_000_000)}"
+  with_tool(() => {
+    expect_line(
+      "{standing} --stock 8,8",
+      header,
+      "       8         8      1  markdown 5.00    0.2     0.0%",
+    )
+    expect_line(
+      "{standing} --stock 16,8",
+      header,
+      "      16         8      0  markdown 5.00    0.2     0.0%",
+    )
+  })
+}
+
+test "a standing order of 0 is the same as none" with scenarios {
+  command = tiny + each("", " --every-stock", " --lead-time 2", " --stock 3")
+  with_tool(() => {
+    expect run_command("{command} --standing-order 0") == run_command(command)
+  })
+}
+
+test "the limit counts the orders that a standing order rules out" with scenarios {
+  with_tool(() => {
+    expect run_command("{tiny} --cooler 500 --standing-order 499")
+      == run_command("{tiny} --cooler 500")
+  })
+}
+
+test "a standing order has to be a whole number from 0 to a million" with scenarios {
+  with_tool(() => {
+    for wheels in ["1.5", "-1", "1000001", "99999999999999999999", "two", "1,000", ""] {
+      refused = run_command("{stall} --cooler 6 --standing-order {wheels}")
+      expect refused.exit_code == 2 and refused.stdout == ""
+      expect refused.stderr.contains("--standing-order")
+    }
+  })
+}
