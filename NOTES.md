@@ -61,7 +61,8 @@ These hold with any lead time and any standing order.
 - Weekly profits count as the same within a tolerance. That's a ten-thousandth of a wedge's full
   price or, if it's less, of what a full cooler takes in on average in a week at the better price.
   It's allowed once for settling and once for ties, so the card may earn twice that much less than
-  the best plan.
+  the best plan. Where that's finer than the arithmetic can tell, as when nothing sells, it's 10⁻¹⁴
+  of what the standing order costs over a shelf life.
 - In a tie, the smaller order wins, and then the full price. But a gain isn't put off forever just
   because next week would do as well. A line is changed if doing something else once would earn
   clearly more, which is twice the tolerance for each week that it takes to tell.

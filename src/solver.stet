@@ -99,7 +99,12 @@ fn tolerance_for(model: Model) -> F64 {
     takings = max(takings, sold * to_float(offer.price))
   }
 
-  min(to_float(max(problem.full.price, problem.reduced.price)), takings) / 10_000.0
+  // A standing order is paid for even if nothing sells. The rounding in sums of that size would
+  // keep the profit from ever settling any closer than this.
+  wheels = problem.least_order(problem.cooler.wheels) * problem.cooler.shelf_life
+  rounding = F64(wheels) * to_float(problem.wheel_cost) * 1e-14
+
+  max(min(to_float(max(problem.full.price, problem.reduced.price)), takings) / 10_000.0, rounding)
 }
 
 data Settled {

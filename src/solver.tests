@@ -106,6 +106,19 @@ test "the tolerance follows the price, or what a full cooler takes in if that's 
     == 5.0 * (10.0 + 24.0) / 2.0 / 10_000.0
 }
 
+test "a standing order leaves the tolerance as it is, even at the highest cost" {
+  problem = Problem { ..brie(), wheel_cost: 1_000_000_000, standing_order: each(1, 1_000_000) }
+  expect tolerance_for(Model.new(problem)) == 7.0 / 10_000.0
+}
+
+test "a standing order settles even if the cheese takes in nothing" {
+  cooler = Cooler { wheels: each(1, 2, 5), wedges_per_wheel: 7, shelf_life: 4 }
+  (full, reduced) = (offer(14, "0:100"), offer(12, "0:100"))
+  model = Model.new(Problem { cooler, wheel_cost: 7.08, full, reduced, standing_order: 1 })
+  policy = solve(model, 1000 * model.outcome_count())
+  expect policy.actions == model.rooms.map(room => at_full_price(min(room, 1)))
+}
+
 test "the actions don't depend on the currency" {
   costly = Problem {
     ..brie(),
