@@ -39,6 +39,9 @@ These hold with any lead time and any standing order.
   on order counts, if it would still be in date that day. A cut wheel takes up a whole wheel's place.
 - Every line orders at least the standing order, or all that fits if that's less. A standing order
   that's larger than the cooler is accepted, and then every line orders all that fits.
+- A standing order can keep the cooler so full that its deliveries are stuck in a rhythm, such as
+  2, 0, 2, 0. The long-run profit then depends on the stock that she starts with. The card is the
+  best from each stock, and its averages are those from an empty cooler.
 - The card covers any count of wedges that selling the oldest first can leave, and not only those
   that the entered demand levels lead to. It has no line for two cut wheels at once. With a lead
   time, a stock is such a count together with the wheels due, and the card covers each one that
@@ -71,7 +74,8 @@ These hold with any lead time and any standing order.
   line may miss a one-time gain, and the card doesn't say so.
 - The solver gives up after weighing 200 billion outcomes, and prints no card, since the one that it
   has might not be the best. A round weighs one outcome for each state and each level of demand at
-  either price.
+  either price. With a standing order, that still counts every state, but not the checks for stuck
+  rhythms, which can add about as much work again.
 - If the card's long-run averages haven't settled after 2,000 years of weeks, they're taken over the
   last 1,000, and the card says so. If that would weigh over 60 billion outcomes, both spans are
   shorter. A plan that repeats only after hundreds of weeks is treated the same way, and its profit

@@ -6,7 +6,8 @@ import ./outlook
 import ./plain { Outcome, Stall }
 import ./problem { Offer }
 import ./samples {
-  Small, brie, by_the_wheel, drifting, is_near, offer, ordered_ahead, overpriced, varied,
+  Small, brie, by_the_wheel, drifting, is_near, offer, on_standing_order, ordered_ahead, overpriced,
+  varied,
 }
 import ./solver
 import ./stock { Stock }
@@ -93,7 +94,7 @@ fn expect_exact_lines(problem: Problem, is_merged: Bool) {
     var wastes = List<F64>(), sellouts = List<F64>()
     for at, stock in stocks {
       if not row.matches(stock) { continue }
-      outcomes = stall.outcomes_of(at, row.action) else panic("the order doesn't fit")
+      outcomes = stall.outcomes_of(at, row.action) else panic("the order isn't allowed")
       var waste = 0.0, sellout = 0.0
       for week in outcomes {
         waste += week.chance * F64(week.wasted)
@@ -364,4 +365,50 @@ test "the problems with a lead time often have orders and markdowns" {
     List.filled_by(100, seed => read_rows(card_for(ordered_ahead(u32(seed)), is_merged: true)))
   expect cards.count(rows => rows[0].action.order > 0) > 50
   expect cards.count(rows => Set.of(rows.map(row => row.price)).size == 2) > 30
+}
+
+test "with a standing order, the lines are as exact, and each keeps to it" (
+  seed: u32,
+  is_merged: Bool,
+) {
+  expect_exact_lines(on_standing_order(seed), is_merged)
+}
+
+test "with a standing order, following the card gives the averages that it prints" (seed: u32) {
+  expect_printed_averages(on_standing_order(seed))
+}
+
+fn expect_best_from_each_stock(problem: Problem) {
+  rows = read_rows(card_for(problem, is_merged: true))
+  stall = Stall.new(problem, has_surprises: true)
+      .leveled(stock => look_up(rows, stock), allowance(problem))
+    else panic("a choice leads higher")
+  expect stall.is_best(stock => look_up(rows, stock), allowance(problem))
+  expect stall.improvement(stock => look_up(rows, stock), allowance(problem)) == none
+}
+
+test "from any stock, no plan that keeps to the standing order beats the card" (seed: u32) {
+  expect_best_from_each_stock(on_standing_order(seed))
+}
+
+// A cut wheel may or may not sell out in time to bring its next order forward.
+test "the card is the best when luck decides which rhythm the deliveries are stuck in" {
+  cooler = Cooler { wheels: 2, wedges_per_wheel: 7, shelf_life: 5, lead_time: 2 }
+  (full, reduced) = (offer(7, "1:30,3:70"), offer(6, "2:10,3:90"))
+  expect_best_from_each_stock(Problem { cooler, wheel_cost: 28, full, reduced, standing_order: 2 })
+}
+
+test "the standing orders are often topped up or cut down, and some leave her stuck" {
+  var topped_up = 0, cut_down = 0, stuck = 0
+  for seed in 0..100 {
+    problem = on_standing_order(u32(seed))
+    rows = read_rows(card_for(problem, is_merged: true))
+    if rows.any(row => row.action.order > problem.standing_order) { topped_up += 1 }
+    if rows.any(row => row.action.order < problem.standing_order) { cut_down += 1 }
+
+    profits = Stall.new(problem, has_surprises: true).profits_under(stock => look_up(rows, stock))
+    if profits.any(profit => not is_near(profit, profits[0], allowance(problem))) { stuck += 1 }
+  }
+
+  expect topped_up > 10 and cut_down > 50 and stuck > 10
 }

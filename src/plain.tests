@@ -284,6 +284,18 @@ fn Run.repeated(self, times: Int) -> Run {
 
 fn zeros(size: Size) -> List<List<F64>> { List.filled(size, List.filled(size, 0.0)) }
 
+fn one_week(followed: [Choice], reached: [Size]) -> Run {
+  var week = Run { endings: zeros(reached.size), visits: zeros(reached.size) }
+  for from, cooler in reached {
+    week.visits[from][from] = 1.0
+    for outcome in followed[cooler].outcomes {
+      week.endings[from][reached.find(outcome.next) else panic("it was reached")] += outcome.chance
+    }
+  }
+
+  week
+}
+
 // Follows the plan from an empty cooler for this many weeks, and then for as many again. Returns
 // each way that a week can go, where its chance is its share of those later weeks.
 pub fn Stall.weeks_under(self, plan: fn(Stock) -> Action, weeks: Int) -> List<(Action, Outcome)> {
@@ -294,15 +306,7 @@ pub fn Stall.weeks_under(self, plan: fn(Stock) -> Action, weeks: Int) -> List<(A
     done += 1
   }
 
-  var week = Run { endings: zeros(reached.size), visits: zeros(reached.size) }
-  for from, cooler in reached {
-    week.visits[from][from] = 1.0
-    for outcome in followed[cooler].outcomes {
-      week.endings[from][reached.find(outcome.next) else panic("it was reached")] += outcome.chance
-    }
-  }
-
-  once = week.repeated(weeks)
+  once = one_week(followed, reached).repeated(weeks)
   twice = once.then(once)
   visits = List.filled_by(reached.size, at => twice.visits[0][at] - once.visits[0][at])
   var shares = List<(Action, Outcome)>()
@@ -314,4 +318,44 @@ pub fn Stall.weeks_under(self, plan: fn(Stock) -> Action, weeks: Int) -> List<(A
   }
 
   shares
+}
+
+// Returns the plan's long-run profit from each cooler.
+pub fn Stall.profits_under(self, plan: fn(Stock) -> Action) -> List<F64> {
+  followed = @following(plan)
+  once = one_week(followed, List.filled_by(followed.size, at => at)).repeated(100 * 720_720)
+  weekly = followed.map(choice => choice.outcomes.sum(week => week.chance * week.profit))
+  averages = once.visits.map(visits => weighted_mean(weekly, visits))
+  once.endings.map(chances => weighted_mean(averages, chances))
+}
+
+fn weighted_mean(amounts: [F64], weights: [F64]) -> F64 {
+  var total = 0.0
+  for at, weight in weights { total += weight * amounts[at] }
+  total / weights.sum()
+}
+
+// With a standing order, the long-run profit can depend on where she starts. A plan is then the
+// best if no choice leads to a higher one, and it's the best of those that don't lead to a lower
+// one. So this returns none if a choice leads higher. Otherwise it drops those that lead lower, and
+// takes each cooler's long-run profit off its weeks, so that all the coolers can be compared.
+pub fn Stall.leveled(self, plan: fn(Stock) -> Action, allowance: F64) -> Stall? {
+  (followed, profits) = (@following(plan), @profits_under(plan))
+  var stall = copy self
+  for at, edit choices in stall.choices {
+    if choices.any(choice => choice.change_in(profits, at) > allowance) { return none }
+    choices.retain(choice => {
+      choice.action == followed[at].action or choice.change_in(profits, at) >= -allowance / 1e6
+    })
+
+    for edit choice in choices {
+      for edit week in choice.outcomes { week.profit -= profits[at] }
+    }
+  }
+
+  stall
+}
+
+fn Choice.change_in(self, profits: [F64], from: Size) -> F64 {
+  @outcomes.sum(week => week.chance * (profits[week.next] - profits[from]))
 }

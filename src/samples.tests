@@ -88,6 +88,17 @@ pub fn ordered_ahead(seed: u32) -> Problem {
   priced_to_suit(cooler, edit rng)
 }
 
+// The same with a standing order and any lead time. Half have the customers for just one wheel, so
+// that the cooler stays full.
+pub fn on_standing_order(seed: u32) -> Problem {
+  var rng = random.new(seed)
+  (lead_time, shelf_life) = (rng.between(0, 4), rng.between(1, 4))
+  wheels = rng.between(2, max(12 / (lead_time + shelf_life + 1), 2))
+  cooler = Cooler { wheels, wedges_per_wheel: rng.between(1, 6), shelf_life, lead_time }
+  problem = priced_to_suit(Cooler { ..cooler, wheels: [1, wheels][rng.below(2)] }, edit rng)
+  Problem { ..problem, cooler, standing_order: rng.between(1, wheels) }
+}
+
 fn priced_to_suit(cooler: Cooler, edit rng: random.Rng) -> Problem {
   price = rng.between(2, [20, 2000, 2000, 7_000_000_000][rng.below(4)])
   cost = rng.between(0, price * cooler.wedges_per_wheel * 11 / 10)

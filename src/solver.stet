@@ -1,5 +1,6 @@
 // Finds the actions with the highest long-run profit per week, by relative value iteration.
 
+import ./bounds
 import ./model { Model }
 import ./problem { Action, Pricing, to_float }
 
@@ -39,11 +40,13 @@ pub fn solve(model: Model, work: Size = max_work) -> Policy {
     max_rounds,
     (values, stock) => best_worth(model, values, stock),
     (low, high) => high - low <= tolerance,
+    (so_far, passes) => {
+      chosen = choose_all(model, so_far.values, tolerance)
+      bounds.are_close(model, so_far.gains, chosen, so_far.gains, tolerance, passes)
+    },
   ) else fail Unsettled { rounds: max_rounds }
 
-  var actions =
-    List.filled_by(model.stocks.size, stock => choose(model, best.values, stock, tolerance))
-
+  var actions = choose_all(model, best.values, tolerance)
   for _ in 0..max_reviews {
     if not review(model, edit actions, best) { break }
   }
@@ -61,17 +64,31 @@ fn review(model: Model, edit actions: [Action], best: Settled) -> Bool {
 
   // The actions were chosen with one tolerance for settling and one for ties. A replacement only
   // raises its stock's gain, so the long-run profit stays above `low`, and within those two.
-  tolerance = tolerance_for(model)
-  allowance = 2.0 * tolerance
+  allowance = 2.0 * tolerance_for(model)
   earned = settle(
     model,
     max(4 * best.rounds, review_work / model.outcome_count_of(actions)),
     (values, stock) => worth(model, values, stock, actions[stock]),
     (low, high) => max(high, best.highest_gain) - low <= allowance,
+    (so_far, passes) => {
+      // This judges the replacements, since a one-time gain might lead into a poorer rhythm.
+      var improved = copy actions
+      _ = improve(model, edit improved, so_far)
+      highs = List.filled_by(actions.size, stock => max(so_far.gains[stock], best.gains[stock]))
+      bounds.are_close(model, highs, improved, so_far.gains, allowance, passes)
+    },
   ) else return false
 
+  improve(model, edit actions, earned)
+}
+
+// Replaces each action that another clearly beats, and returns whether there were any.
+fn improve(model: Model, edit actions: [Action], earned: Settled) -> Bool {
+  proved require model.allows_all(actions)
+  claim model.allows_all(actions)
+
   // The values may be off by the tolerance for each week that they cover, which is two rounds.
-  doubt = tolerance * (1.0 + F64(earned.rounds) / 2.0)
+  doubt = tolerance_for(model) * (1.0 + F64(earned.rounds) / 2.0)
   var is_changed = false
   for stock, edit action in actions {
     if worth(model, earned.values, stock, action)
@@ -109,17 +126,21 @@ fn tolerance_for(model: Model) -> F64 {
 
 data Settled {
   values: List<F64>,  // How much more each stock is worth than an empty cooler.
+  gains: List<F64>,
   highest_gain: F64,
   rounds: Int,
 }
 
 // Looks further and further ahead. A stock's gain is what one more week would add to its value, and
-// `is_settled` judges the lowest and the highest of those. Returns none if the rounds run out.
+// `is_settled` judges the lowest and the highest of those. In case they never meet,
+// `is_each_settled` sometimes gets a number of passes to judge them stock by stock. Returns none if
+// the rounds run out.
 fn settle(
   model: Model,
   max_rounds: Int,
   worth_of: fn([F64], Size) -> F64,
   is_settled: fn(F64, F64) -> Bool,
+  is_each_settled: fn(Settled, Size) -> Bool,
 ) -> Settled? {
   var values = List.filled(model.stocks.size, 0.0), gains = copy values
   var start = copy values, steps = 0
@@ -131,7 +152,11 @@ fn settle(
       high = max(high, gain)
     }
 
-    if is_settled(low, high) { return Settled { values, highest_gain: high, rounds } }
+    if is_settled(low, high) { return Settled { values, gains, highest_gain: high, rounds } }
+    if should_judge_each(model, rounds) {
+      so_far = Settled { values, gains, highest_gain: high, rounds }
+      if is_each_settled(so_far, rounds / 4) { return so_far }
+    }
 
     // Full steps would swing forever when the best plan is a cycle, such as a wheel every other
     // week. So each stretch of rounds is pulled back toward its start, which averages the values
@@ -147,6 +172,12 @@ fn settle(
   }
 
   none
+}
+
+// With no standing order she can always let the cooler empty, so every stock has the same best
+// profit. Even with one, most problems soon settle that way, and a pass costs as much as a round.
+fn should_judge_each(model: Model, rounds: Int) -> Bool {
+  model.problem.standing_order > 0 and rounds >= 64 and rounds.is_power_of_two()
 }
 
 // Half steps suit most problems best, but take about 2n² rounds to even out a cycle of n weeks. A
@@ -176,6 +207,10 @@ fn best_worth(model: Model, values: [F64], stock: Size) -> F64 {
   }
 
   best
+}
+
+fn choose_all(model: Model, values: [F64], margin: F64) -> List<Action> {
+  List.filled_by(model.stocks.size, stock => choose(model, values, stock, margin))
 }
 
 // Among actions within the margin of the best, it takes the smallest order, and then the full

@@ -1,0 +1,99 @@
+// Bounds on the long-run profit, for each stock that she might start with.
+//
+// A standing order can keep the cooler so full that its deliveries are stuck in a rhythm, such as
+// 2, 0, 2, 0 or 1, 1, 1, 1. Each rhythm has its own profit, so the solver's gains never all meet.
+// But the profit from a stock depends only on the gains of the stocks that it can lead to.
+
+import ./model { Model }
+import ./problem { Action, Pricing }
+
+// Whether it can show that from every stock, the actions earn within the allowance of the best
+// plan. `best_gains` are from a round in which no action gains more, and `own_gains` from one in
+// which these actions gain no less. It goes through the stocks at most `passes` times for each.
+pub fn are_close(
+  model: Model,
+  best_gains: [F64],
+  actions: [Action],
+  own_gains: [F64],
+  allowance: F64,
+  passes: Size,
+) -> Bool {
+  proved require model.allows_all(actions)
+
+  // A bound is rounded outward to whole steps, or a rare week could keep it creeping for ever. More
+  // passes afford finer steps.
+  steps = 2.0 * F64(passes).sqrt()
+  step = allowance / steps
+
+  // No plan can expect a ceiling to rise, and no week gains more than its ceiling.
+  ceilings = lift(
+    model,
+    best_gains.map(gain => gain / step),
+    steps,
+    passes,
+    (levels, stock) => highest_rise(model, levels, stock),
+  ) else return false
+
+  // In the same way, these actions can't lose more than this.
+  losses = lift(
+    model,
+    own_gains.map(gain => -gain / step),
+    steps,
+    passes,
+    (levels, stock) => rise(model, levels, stock, actions[stock]),
+  ) else return false
+
+  every stock, ceiling in ceilings { ceiling + losses[stock] <= steps }
+}
+
+// Raises each stock's level to a whole number that isn't expected to rise in a week. Returns none
+// if one has to go up by more than `max_lift`, or if the passes run out.
+fn lift(
+  model: Model,
+  start: [F64],
+  max_lift: F64,
+  passes: Size,
+  rise_at: fn([F64], Size) -> F64,
+) -> List<F64>? {
+  var levels = start.map(level => level.ceil())
+  for _ in 0..passes {
+    var is_steady = true
+    for stock in 0..model.stocks.size {
+      expected = rise_at(levels, stock)
+      if expected <= 0.0 { continue }
+      is_steady = false
+      levels[stock] += expected.ceil()
+      if levels[stock] - start[stock] > max_lift { return none }
+    }
+
+    if is_steady { return levels }
+  }
+
+  none
+}
+
+// Returns how much higher next week's stock's level is than this one's, on average.
+fn rise(model: Model, levels: [F64], stock: Size, action: Action) -> F64 {
+  proved require model.allows(stock, action)
+
+  var total = 0.0
+  model.each_outcome(stock, action, (next, chance) => {
+    total += chance * (levels[next] - levels[stock])
+  })
+
+  total
+}
+
+fn highest_rise(model: Model, levels: [F64], stock: Size) -> F64 {
+  proved require stock < model.stocks.size
+
+  var highest = -F64.infinity()
+  room = model.rooms[stock]
+  for order in model.problem.least_order(room)..=room {
+    for pricing in Pricing.all {
+      highest = max(highest, rise(model, levels, stock, Action { order, pricing }))
+    }
+  }
+
+  highest
+}
