@@ -338,8 +338,10 @@ fn expect_printed_averages(problem: Problem) {
 
   // 720,720 weeks are a whole number of any cycle of up to 16. It takes many of those to even out a
   // cycle that sometimes slips by a week.
-  span = if card.contains("taken over 1,000 years") { 1000 * 52 } else { 100 * 720_720 }
-  weeks = Stall.new(problem).weeks_under(stock => look_up(rows, stock), span)
+  is_drifting = card.contains("taken over 1,000 years")
+  span = if is_drifting { 1000 * 52 } else { 100 * 720_720 }
+  weeks =
+    Stall.new(problem).weeks_under(stock => look_up(rows, stock), span, is_blurred: is_drifting)
   for label in labels {
     average = weeks.sum(((action, week)) => week.chance * measure(label, action, week))
 
@@ -376,6 +378,20 @@ test "with a standing order, the lines are as exact, and each keeps to it" (
 
 test "with a standing order, following the card gives the averages that it prints" (seed: u32) {
   expect_printed_averages(on_standing_order(seed))
+}
+
+// The profit over exactly 52,000 weeks varies by 96 with the week of the cycle that they begin in.
+test "the averages are right for a cycle that's still drifting" {
+  cooler = Cooler { wheels: 2, wedges_per_wheel: 5, shelf_life: 4, lead_time: 2 }
+  full = offer(41_108_158.85, "5:0.03,2:6.86,1:23.06,0:0.05,4:70")
+  reduced = offer(22_631_750.69, "10:100")
+  expect_printed_averages(Problem {
+    cooler,
+    wheel_cost: 149_558_627.27,
+    full,
+    reduced,
+    standing_order: 2,
+  })
 }
 
 fn expect_best_from_each_stock(problem: Problem) {

@@ -296,9 +296,22 @@ fn one_week(followed: [Choice], reached: [Size]) -> Run {
   week
 }
 
+// In half a week, there's an even chance that the week goes by. It counts the cooler that's left.
+fn half_of(week: Run) -> Run {
+  var endings = week.endings.map(chances => chances.map(chance => chance / 2.0))
+  for at, edit chances in endings { chances[at] += 0.5 }
+  Run { endings, visits: endings }
+}
+
 // Follows the plan from an empty cooler for this many weeks, and then for as many again. Returns
-// each way that a week can go, where its chance is its share of those later weeks.
-pub fn Stall.weeks_under(self, plan: fn(Stock) -> Action, weeks: Int) -> List<(Action, Outcome)> {
+// each way that a week can go, where its chance is its share of those later weeks. With
+// `is_blurred`, it goes by half weeks, so that it doesn't matter where in a cycle those begin.
+pub fn Stall.weeks_under(
+  self,
+  plan: fn(Stock) -> Action,
+  weeks: Int,
+  is_blurred: Bool = false,
+) -> List<(Action, Outcome)> {
   followed = @following(plan)
   var reached: List<Size> = [0], done = 0
   while done < reached.size {
@@ -306,7 +319,8 @@ pub fn Stall.weeks_under(self, plan: fn(Stock) -> Action, weeks: Int) -> List<(A
     done += 1
   }
 
-  once = one_week(followed, reached).repeated(weeks)
+  week = one_week(followed, reached)
+  once = if is_blurred { half_of(week).repeated(2 * weeks) } else { week.repeated(weeks) }
   twice = once.then(once)
   visits = List.filled_by(reached.size, at => twice.visits[0][at] - once.visits[0][at])
   var shares = List<(Action, Outcome)>()
