@@ -222,11 +222,14 @@ test "with a lead time, the card earns the best profit from any stock, and has n
 }
 
 // NOTES.md allows two ten-thousandths of the full price a week. However high that price is, what
-// she loses has to be as small a part of what a full cooler would take in.
+// she loses has to be as small a part of what a full cooler would take in. If that's nothing,
+// there's still the rounding in what a standing order costs.
 fn allowance(problem: Problem) -> F64 {
   wedges = problem.cooler.wheels * problem.cooler.wedges_per_wheel
   takings = max(cents_taken(problem.full, wedges), cents_taken(problem.reduced, wedges))
-  2e-4 * min(F64(problem.full.price.units), takings) / 100.0
+  wheels = min(problem.standing_order, problem.cooler.wheels) * problem.cooler.shelf_life
+  rounding = 2e-14 * F64(wheels) * F64(problem.wheel_cost.units)
+  max(2e-4 * min(F64(problem.full.price.units), takings), rounding) / 100.0
 }
 
 fn cents_taken(terms: Offer, wedges: Int) -> F64 {
@@ -405,6 +408,18 @@ fn expect_best_from_each_stock(problem: Problem) {
 
 test "from any stock, no plan that keeps to the standing order beats the card" (seed: u32) {
   expect_best_from_each_stock(on_standing_order(seed))
+}
+
+test "the card loses the least that it can when nothing ever sells" {
+  cooler = Cooler { wheels: 2, wedges_per_wheel: 1, shelf_life: 3, lead_time: 1 }
+  (full, reduced) = (offer(11.95, "0:100"), offer(10.89, "0:100"))
+  expect_best_from_each_stock(Problem {
+    cooler,
+    wheel_cost: 10.21,
+    full,
+    reduced,
+    standing_order: 1,
+  })
 }
 
 // A cut wheel may or may not sell out in time to bring its next order forward.
