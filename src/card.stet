@@ -18,7 +18,7 @@ pub fn text(model: Model, policy: Policy, lines: [Line], outlook: Outlook) -> Te
     instructions(model.problem),
     lookup_table(model.problem.cooler, body(model, policy.actions, lines)),
     legend,
-    summary(model.problem.cooler, outlook),
+    summary(model.problem, outlook),
     footer(model, policy, outlook),
   ].join("\n")
 }
@@ -181,9 +181,9 @@ const legend: Text = """
 
   """
 
-fn summary(cooler: Cooler, outlook: Outlook) -> Text {
+fn summary(problem: Problem, outlook: Outlook) -> Text {
   rows: List<List<Text>> = [
-    ["  Profit", outlook.week.profit.to_fixed(2), "a week"],
+    ["  Profit", profit_cell(problem, outlook.week.profit), "a week"],
     ["  Ordered", outlook.wheels.to_fixed(2), "wheels a week"],
     ["  Sold", outlook.week.sold.to_fixed(2), "wedges a week"],
     ["  Waste", outlook.week.wasted.to_fixed(2), "wedges a week"],
@@ -191,13 +191,19 @@ fn summary(cooler: Cooler, outlook: Outlook) -> Text {
     ["  Markdowns", "{percent(outlook.markdown)}%", "of weeks"],
   ]
 
-  start = if cooler.lead_time == 0 {
+  start = if problem.cooler.lead_time == 0 {
     "an empty cooler"
   } else {
     "an empty cooler and nothing on order"
   }
 
   "In the long run, starting with {start}:\n" + unicode.format_table(rows, [:left, :right])
+}
+
+// A standing order that breaks even can be worked out as a hair below 0, which isn't a loss.
+fn profit_cell(problem: Problem, profit: F64) -> Text {
+  shown = profit.to_fixed(2)
+  if problem.standing_order > 0 and shown == "-0.00" { "0.00" } else { shown }
 }
 
 fn footer(model: Model, policy: Policy, outlook: Outlook) -> Text {

@@ -362,6 +362,15 @@ test "a whole card, with a standing order that makes a loss" with scenarios {
   })
 }
 
+// By hand: each week's wheel costs 20, and its two wedges sell for 10 each.
+test "a standing order that breaks even has no minus sign" with scenarios {
+  even = "--wheel-cost 20 --demand 2:100 --lead-time {each(0..=4)} --standing-order 1"
+  with_tool(() => {
+    printed = run_command("{tiny} {even}").stdout
+    expect printed.lines().any(line => line.words().list() == ["Profit", "0.00", "a", "week"])
+  })
+}
+
 test "with a standing order, she marks down sooner, and orders more where that pays"
     with scenarios {
   with_tool(() => {
