@@ -230,9 +230,11 @@ pub spec fn Model.allows(self, stock: Int, action: Action) -> Bool {
   0 <= stock < @stocks.size and @problem.cooler.has_room(@stocks[stock], action.order)
 }
 
-// Whether each stock has one action, whose order fits.
+// Whether each stock has one action, whose order fits and keeps to the standing order.
 pub spec fn Model.allows_all(self, actions: [Action]) -> Bool {
-  actions.size == @stocks.size and every stock, action in actions { @allows(stock, action) }
+  actions.size == @stocks.size and every stock, action in actions {
+    @allows(stock, action) and @problem.keeps_standing_order(@stocks[stock], action.order)
+  }
 }
 
 // Returns the average profit of the week in which this action is taken.

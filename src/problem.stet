@@ -21,6 +21,11 @@ pub data Problem {
   standing_order: StandingOrder = 0,  // The wheels that she has agreed to order each week.
 }
 
+// An order can only fall short of the standing order if not one more wheel would fit.
+pub spec fn Problem.keeps_standing_order(self, stock: [Size], order: Int) -> Bool {
+  order >= @standing_order or not @cooler.has_room(stock, order + 1)
+}
+
 // Returns the fewest wheels that she may order, with room for this many. Even a standing order
 // mustn't overfill the cooler.
 pub fn Problem.least_order(self, room: Size) -> Size { min(@standing_order, room) }

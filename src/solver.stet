@@ -27,6 +27,7 @@ pub fn solve(model: Model, work: Size = max_work) -> Policy {
   claim if succeeds {
     result.actions.size == model.stocks.size and every at, stock in model.stocks {
       model.problem.cooler.has_room(stock, result.actions[at].order)
+        and model.problem.keeps_standing_order(stock, result.actions[at].order)
     }
   }
 
@@ -218,6 +219,7 @@ fn choose_all(model: Model, values: [F64], margin: F64) -> List<Action> {
 fn choose(model: Model, values: [F64], stock: Size, margin: F64) -> Action {
   proved require stock < model.stocks.size
   claim model.problem.cooler.has_room(model.stocks[stock], result.order)
+  claim model.problem.keeps_standing_order(model.stocks[stock], result.order)
 
   good_enough = best_worth(model, values, stock) - margin
   room = model.rooms[stock]
