@@ -28,11 +28,14 @@ solve() {
   echo "$1 wedges, $2 weeks, $3 wheels, $4 weeks ahead, $5 standing: $(($(date +%s) - start)) s"
 }
 
-# Here the deliveries can get stuck in rhythms that have different profits.
-solve 8 3 3 2 2 330
 solve 13 3 8 3 4 51645
-
 solve 19 8 8 0 1 122247
 solve 8 1 249999 0 1000000 1
 solve 31248 2 1 4 1 156248
 solve 112 52 2 4 1 215391
+
+# In these two, the deliveries can get stuck in rhythms that have different profits.
+solve 8 3 3 2 2 330
+prices="--wheel-cost 7000 --price 7 --demand 500:15,1250:25,2000:30,2750:20,3750:10
+  --markdown-price 5 --markdown-demand 1750:20,2750:35,3750:30,5000:15"
+solve 2000 3 3 2 2 80010
