@@ -37,8 +37,7 @@ These hold with any lead time and any standing order.
 - The shelf life counts the week of delivery, so with 1, nothing is carried over.
 - An order has to fit on the day it arrives, even if nothing sells until then. Every wheel on hand or
   on order counts, if it would still be in date that day. A cut wheel takes up a whole wheel's place.
-- Every line orders at least the standing order, or all that fits if that's less. A standing order
-  that's larger than the cooler is accepted, and then every line orders all that fits.
+- A standing order that's larger than the cooler is accepted, and every line orders all that fits.
 - A standing order can keep the cooler so full that its deliveries are stuck in a rhythm, such as
   2, 0, 2, 0. The long-run profit then depends on the stock that she starts with. The card is the
   best from each stock, and its averages are those from an empty cooler.
@@ -51,7 +50,8 @@ These hold with any lead time and any standing order.
   none doesn't come back for it.
 - Waste and Sellout are for this week, and count the wheels due now. The long-run averages start
   with an empty cooler and nothing on order.
-- Figures are rounded, so a sellout in 0.04% of weeks shows as 0.0%.
+- Figures are rounded, so a sellout in 0.04% of weeks shows as 0.0%. A standing order's loss of
+  under half a cent shows as 0.00, with no minus sign.
 - A state is a stock together with an order that fits beside it. So there are more states, which the
   limit counts, than there are stocks on the card. With a lead time, counting stops at the limit, so
   a refusal doesn't say how many there are.

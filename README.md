@@ -79,6 +79,25 @@ wheel, on hand or on order, that would still be in date that day, with a whole p
 The card covers each count of wedges with every set of wheels due that wouldn't overfill the cooler
 in any week. Waste and Sellout are still this week's, and count the wheels due now.
 
+## A standing order
+If she has agreed to take some wheels every week, add `--standing-order WHEELS`. The card then orders
+at least that many, even at a loss, and more where that pays. Order is the whole order, with the
+standing wheels included, and they have the same cost and lead time as any others. Orders and prices
+are chosen knowing that more cheese is coming, and the card's figures are those of this plan. A loss
+has a minus sign.
+
+With `--standing-order 1`, the example earns 24.94 a week. With 8 wedges of each age, she now marks
+down, where before she sold at 7.00:
+
+```
+1 wk old  2 wk old  Order          Price  Waste  Sellout
+       8         8      1  markdown 5.00    0.2     0.0%
+```
+
+**The card still never overfills the cooler.** Where the standing wheels won't all fit, Order is
+just those that will, which may be none, and she has to tell the dairy. The plan assumes that she
+doesn't pay for the rest, or get them later. In the example, that happens in under 1% of weeks.
+
 ## Looking up this week's line
 To print just one stock's line, give `--stock` the wedges left, one week old first, and `--coming`
 the wheels due, soonest first. Adding `--lead-time 1 --coming 1 --stock 0,3` to the example prints:
@@ -98,13 +117,16 @@ It exits with 1 if the problem is too large, 2 for a mistake in the options, 3 i
 be written, and 4 if the profit wouldn't settle. A problem can have 250,000 states, and with that
 many, 1,000 levels of demand between its two prices. Each week of lead time multiplies the states.
 With a few levels, the largest problem usually takes a few seconds. It can take minutes with
-hundreds, or if two plans earn almost the same, or if demand varies by only a sliver of a wheel. The
-solver gives up after roughly 5 to 15 minutes. NOTES.md has what it assumes about the stall.
+hundreds, or if two plans earn almost the same, or if demand varies by only a sliver of a wheel. So
+can a standing order that keeps the cooler full, the more so if a wheel costs far more than it
+brings in. The solver gives up after roughly 5 to 15 minutes. NOTES.md has what it assumes about the
+stall.
 
 ## What's proved, and what's tested
-Proved, for every input and any lead time:
+Proved, for every input, with any lead time and any standing order:
 - **Orders.** Unless it gives up, the solver gives each listed stock one action, whose order is whole
-  wheels that will fit when they arrive, even if nothing sells.
+  wheels that will fit when they arrive, even if nothing sells. It's at least the standing order,
+  unless not one more wheel would fit.
 - **Stocks.** The list has every stock that fits in each week, with only its oldest wheel cut. It has
   each exactly once, and the empty cooler first. From any of them, no order that fits and no demand
   leads off the list.
@@ -138,8 +160,10 @@ before it prints a card.
 
 Only tested, against a separate model that follows each wedge. The generated problems have cents,
 odds down to 0.01%, and up to 12 wedges, 8 wheels or 8 weeks. Those with a lead time have up to 6
-wedges, 6 wheels or 5 weeks. This covers the floating-point arithmetic:
-- From any stock, no plan earns more a week than the card's, beyond the tolerance in NOTES.md.
+wedges, 6 wheels or 5 weeks, and those with a standing order up to 6, 6 or 4. This covers the
+floating-point arithmetic:
+- From any stock, no plan that keeps to the standing order earns more a week than the card's, beyond
+  the tolerance in NOTES.md.
 - On no line, however seldom it comes up, would another order or price earn clearly more, if she
   followed the card afterward. With rare weeks, "clearly" can mean a wedge's price or more, and a
   large problem may cut short the check that sees to this (NOTES.md). The smaller stocks of a
@@ -148,6 +172,7 @@ wedges, 6 wheels or 5 weeks. This covers the floating-point arithmetic:
   the highest, and no further.
 - The long-run profit, waste and sellouts are what following the card gives.
 
-Scripts in test/ run the built program, up to the limit on states with and without a lead time, and
-on a plan that repeats only every 1,000 weeks. Those in slow/ reach the limits on levels of demand
-and on averaging. Run them by hand, as in `PROGRAM=tmp/main slow/levels.sh`.
+Scripts in test/ run the built program, up to the limit on states with and without a lead time or a
+standing order, and on a plan that repeats only every 1,000 weeks. Those in slow/ reach the limits
+on levels of demand and on averaging, and solve a standing order that takes millions of rounds. Run
+them by hand, as in `PROGRAM=tmp/main slow/levels.sh`.
