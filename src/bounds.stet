@@ -26,40 +26,31 @@ pub fn are_close(
   step = allowance / steps
 
   // No plan can expect a ceiling to rise, and no week gains more than its ceiling.
-  ceilings = lift(
-    model,
-    best_gains.map(gain => gain / step),
-    steps,
-    passes,
-    (levels, stock) => highest_rise(model, levels, stock),
-  ) else return false
+  ceilings = lift(model, none, best_gains.map(gain => gain / step), steps, passes) else return false
 
   // In the same way, these actions can't lose more than this.
-  losses = lift(
-    model,
-    own_gains.map(gain => -gain / step),
-    steps,
-    passes,
-    (levels, stock) => rise(model, levels, stock, actions[stock]),
-  ) else return false
+  losses =
+    lift(model, actions, own_gains.map(gain => -gain / step), steps, passes) else return false
 
   every stock, ceiling in ceilings { ceiling + losses[stock] <= steps }
 }
 
-// Raises each stock's level to a whole number that isn't expected to rise in a week. Returns none
-// if one has to go up by more than `max_lift`, or if the passes run out.
-fn lift(
-  model: Model,
-  start: [F64],
-  max_lift: F64,
-  passes: Size,
-  rise_at: fn([F64], Size) -> F64,
-) -> List<F64>? {
+// Raises each stock's level to a whole number that isn't expected to rise in a week of this plan,
+// or of any plan if it's none. It gives up if one goes up by over `max_lift`, or the passes run
+// out.
+fn lift(model: Model, plan: [Action]?, start: [F64], max_lift: F64, passes: Size) -> List<F64>? {
+  proved require if plan is some(actions) { model.allows_all(actions) }
+
   var levels = start.map(level => level.ceil())
   for _ in 0..passes {
     var is_steady = true
     for stock in 0..model.stocks.size {
-      expected = rise_at(levels, stock)
+      expected = if plan is some(actions) {
+        rise(model, levels, stock, actions[stock])
+      } else {
+        highest_rise(model, levels, stock)
+      }
+
       if expected <= 0.0 { continue }
       is_steady = false
       levels[stock] += expected.ceil()

@@ -71,16 +71,28 @@ fn review(model: Model, edit actions: [Action], best: Settled) -> Bool {
     max(4 * best.rounds, review_work / model.outcome_count_of(actions)),
     (values, stock) => worth(model, values, stock, actions[stock]),
     (low, high) => max(high, best.highest_gain) - low <= allowance,
-    (so_far, passes) => {
-      // This judges the replacements, since a one-time gain might lead into a poorer rhythm.
-      var improved = copy actions
-      _ = improve(model, edit improved, so_far)
-      highs = List.filled_by(actions.size, stock => max(so_far.gains[stock], best.gains[stock]))
-      bounds.are_close(model, highs, improved, so_far.gains, allowance, passes)
-    },
+    (so_far, passes) => can_improve_safely(model, actions, best, so_far, allowance, passes),
   ) else return false
 
   improve(model, edit actions, earned)
+}
+
+// Whether the improved actions would still be close to the best from each stock. A one-time gain
+// might lead into a poorer rhythm.
+fn can_improve_safely(
+  model: Model,
+  actions: [Action],
+  best: Settled,
+  earned: Settled,
+  allowance: F64,
+  passes: Size,
+) -> Bool {
+  proved require model.allows_all(actions)
+
+  var improved = copy actions
+  _ = improve(model, edit improved, earned)
+  highs = List.filled_by(actions.size, stock => max(earned.gains[stock], best.gains[stock]))
+  bounds.are_close(model, highs, improved, earned.gains, allowance, passes)
 }
 
 // Replaces each action that another clearly beats, and returns whether there were any.
