@@ -123,40 +123,38 @@ brings in. The solver gives up after roughly 5 to 15 minutes. NOTES.md has what 
 stall.
 
 ## What's proved, and what's tested
-Proved, for every input, with any lead time and any standing order:
-- **Orders.** Unless it gives up, the solver gives each listed stock one action, whose order is whole
-  wheels that will fit when they arrive, even if nothing sells. It's at least the standing order,
-  unless not one more wheel would fit.
-- **Stocks.** The list has every stock that fits in each week, with only its oldest wheel cut. It has
-  each exactly once, and the empty cooler first. From any of them, no order that fits and no demand
-  leads off the list.
-- **Deliveries.** For every listed stock, this week's delivery fits beside the wedges on hand, with a
-  whole place for a cut wheel. So every delivery does, if she follows the solver's orders.
+That the card earns the most, and that its figures are right, are only tested. These rules are
+proved, for every problem, with any lead time and any standing order:
+- **Orders.** Unless the solver gives up, each stock gets one order and one price. The order is
+  whole wheels that will fit when they arrive, even if nothing sells. It's at least the standing
+  order, or else all that fits. That doesn't keep room for later standing orders, and extra wheels
+  can crowd them out.
+- **Stocks.** The card covers every stock that wouldn't overfill the cooler in any week, and has
+  only its oldest wheel cut. If she starts with one of those and orders what fits, she has another
+  of them next week, whatever sells.
+- **Deliveries.** If she follows the card, every delivery fits beside the wedges on hand, with a
+  whole place for a cut wheel.
 - **A week.** The oldest wedges sell first, and no more than there are. The rest grow a week older,
-  and those in their last week are thrown out and not carried over. None appears or vanishes.
-  The wheels due now arrive, and no others can be sold. The rest come a week nearer, with the new
-  order behind them. Following a wheel through all of its weeks is only tested.
-- **The solver's tables.** For each stock, each order that fits and each price, they give the stock
-  that such a week leaves at each level of demand. They're never read for an order that doesn't fit.
-  Their chances and profits are the ones worked out for that same week. Working those out, and
-  picking the odds that go with each price, are only tested.
-- **Refusal.** A problem is refused as too large just when it has over 250,000 pairs of a stock and
-  an order that fits, or those times its levels of demand come to over 250 million. That's before any
-  stock is listed. The tables of an accepted problem hold no more outcomes than that.
-- **Lines.** A stock that the cooler can hold falls within the ranges of exactly one line, and any
-  other stock within none. That line's cells have those ranges, and that stock's order and price. Its
-  other cells, the words around them, and laying it all out as a page, are only tested.
-- **Lookups.** A stock is only looked up if the cooler can hold it, and the check for that passes
-  every such stock. Its line has the same cells, figures included, as its line on a card with a line
-  for every stock. Reading the lists, the header and the layout are only tested.
-- **Ending.** Listing the stocks, solving, averaging, merging the lines and making the card's text
-  all end. The solver ends because it has a limit on its work. That the profit settles within the
-  limit isn't proved, and isn't true of every problem. The rounds of averaging keep to a limit of
-  their own. Ending says nothing more about how long a run takes.
+  and those in their last week are thrown out. None appears or vanishes. Of the wheels on order,
+  only those due now arrive and can be sold. The others come a week nearer, with the new order
+  behind them. Following a wheel through all of its weeks is only tested.
+- **Planning.** The solver plans by those same rules for a week, and only weighs orders that fit.
+  That it gives each week the right odds and profit is only tested.
+- **Refusal.** A problem is refused as too large just when it has over 250,000 states, or its states
+  times its levels of demand come to over 250 million. A state is a stock with an order that fits.
+  The refusal comes before any stock is listed.
+- **Lines.** Each stock that the card covers falls within the ranges of exactly one line, which has
+  that stock's order and price. Any other stock falls within none.
+- **Lookups.** The check on a lookup's stock passes just those that the card covers. A lookup's line
+  says the same as that stock's line with `--every-stock`.
+- **Ending.** Listing the stocks, solving, averaging and making the card all end, though they may be
+  slow. Solving and averaging each have a limit on their work. Not every problem settles within the
+  solver's, and then it gives up.
 
-The proofs are about runs that don't panic or run out of memory. Indexes and overflow are guarded at
-run time. Options are checked as they're read, and every run checks that the profit has settled
-before it prints a card.
+The proofs start from the problem as it was read, and stop at what each line says. Reading the
+options and a lookup's lists, and printing the headings, instructions and layout, are only tested.
+The proofs also assume that a run doesn't crash or run out of memory. Indexes and overflow are
+checked as it runs, and so is that the profit has settled before a card is printed.
 
 Only tested, against a separate model that follows each wedge. The generated problems have cents,
 odds down to 0.01%, and up to 12 wedges, 8 wheels or 8 weeks. Those with a lead time have up to 6
@@ -170,7 +168,9 @@ floating-point arithmetic:
   200-wheel cooler are tested too.
 - A line's price is right, and its Waste and Sellout run from the lowest of its stocks' figures to
   the highest, and no further.
-- The long-run profit, waste and sellouts are what following the card gives.
+- The long-run profit, waste and sellouts are what following the card gives in the end. With a
+  standing order that keeps the cooler full, that can take many years, and she may earn far less
+  until then. REVIEWS.md has an example.
 
 Scripts in test/ run the built program, up to the limit on states with and without a lead time or a
 standing order, and on a plan that repeats only every 1,000 weeks. Those in slow/ reach the limits
