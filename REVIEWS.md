@@ -67,3 +67,73 @@ in NOTES.md. On the README's example:
 Either card says "Order includes your standing order", even above lines that order 0. Only the help
 and the README tell her otherwise. Should the card keep room for the standing order where it can,
 and say how often it falls short?
+
+## 2027-01-08, a second look, at 4d81478
+Two new bugs: an ordinary problem can get no card, and ties don't always go as NOTES.md says. I found
+no wrong profit or average, and no panic. The code hasn't changed, so all of the above still stands.
+
+### What I tried
+- About 1,900 larger cards, of up to 94,000 stocks and 52 weeks of shelf life, against a separate
+  solver. The profit from every stock agreed within the tolerance. So did all six averages, on each
+  card that doesn't say they drift. I also looked for exact ties on every line.
+- About 35,000 problems for time, 2,900 of them with a lead time and a cooler that limits sales. I
+  then varied the slowest by hand, and ran one to the solver's limit.
+- About 900 cards and lookups with a standing order of 0, against the program from before that
+  option (5e315b4). All were the same, byte for byte.
+- Wheels that barely pay, commas in amounts, and missing values. An option that's given twice takes
+  its last value.
+
+### Bugs
+**1. With a lead time and a busy stall, the solver can give up, or take minutes.**
+
+    tmp/main --wheel-cost 65 --wedges-per-wheel 10 --shelf-life 3 --cooler 12 \
+      --price 10.75 --demand 0:2,55:4,60:10,65:20,70:30,75:20,80:10,85:4 \
+      --markdown-price 8.25 --markdown-demand 0:2,90:4,100:10,110:20,120:30,130:20,140:10,150:4 \
+      --lead-time 2 --standing-order 4
+
+That's about 70 wedges a week, with the market rained off once a year, and it's within both limits.
+It should print a card of 31,031 stocks that earns 169.99 a week. Policy iteration finds such a plan
+in under a second, and bounds the best profit from every stock between 169.9946 and 169.9948.
+
+The program worked for 115 s, printed no card, and exited with 4: "the profit hadn't settled after
+57,115 rounds". A lookup does the same. It suggests a demand that varies more, though this one runs
+from 0 to 85. README.md says that giving up takes 5 to 15 minutes.
+
+The slowness doesn't need a standing order. Without one, the card takes 192 s, where policy
+iteration takes 1 s. Unlike in the first review's bug, a lookup is slow too, at 155 s. Nor does it
+need a rare week. This takes 90 s to get 486.00, against 0.5 s:
+
+    tmp/main --wheel-cost 118 --wedges-per-wheel 32 --shelf-life 3 --cooler 9 \
+      --price 8.75 --demand 75:20,150:55,195:25 \
+      --markdown-price 4.50 --markdown-demand 145:5,220:20,335:30,340:45 --lead-time 2
+
+README.md allows for slow problems and for giving up, but seconds would do for these. They're
+uncommon: 16 of the 2,900 took over 25 s on a busy machine, and none of those gave up.
+
+**2. In an exact tie, the card can take the larger order, or mark down.** NOTES.md says that the
+smaller order wins, and then the full price. No profit is lost, but she can be left with no cheese,
+or pay for it weeks early.
+
+    tmp/main --wheel-cost 106 --wedges-per-wheel 12 --shelf-life 3 --cooler 8 \
+      --price 12.25 --demand 66:5,132:95 --markdown-price 10 --markdown-demand 181:10,362:90 \
+      --lead-time 1 --coming 0 --stock 0,0
+
+This is the line that she starts on. It should order no more than 5, and it orders 8. Following the
+card for 2,000 weeks earns 327,559.00 with either on that line, so no gain is being put off. With 8,
+she can expect 19 weeks with nothing at all to sell, after the first. With 5, there are none.
+
+    tmp/main --wheel-cost 151 --wedges-per-wheel 16 --shelf-life 6 --cooler 5 \
+      --price 10.75 --demand 14:20,16:80 --markdown-price 5.50 --markdown-demand 36:90,37:10 \
+      --stock 0,0,0,0,7
+
+This should order 1 wheel, for 151, and it orders 4, for 604. Both earn 61,419.91 in 3,000 weeks.
+
+    tmp/main --wheel-cost 12 --wedges-per-wheel 6 --shelf-life 10 --cooler 2 \
+      --price 8.25 --demand 0:10,1:90 --markdown-price 5.25 --markdown-demand 2:100 \
+      --lead-time 1 --coming 0 --stock 0,0,0,0,0,5,0,0,0
+
+This should charge the full price, and it marks down. Both earn 13,004.60 in 2,000 weeks.
+
+Of the 1,900 cards, 86 had a line where a smaller order or the full price, taken once, earns the
+same. I followed up only a few, so some of the others may be NOTES.md's exception for a gain that
+would be put off forever.
