@@ -451,3 +451,18 @@ test "a standing order has to be a whole number from 0 to a million" with scenar
     }
   })
 }
+
+test "a card says how often it falls short of the standing order" with scenarios {
+  options = "--demand 2:15,5:25,8:30,11:20,15:10 --markdown-demand 7:20,11:35,15:30,20:15"
+    + " --standing-order 2"
+  with_tool(() => {
+    printed = run_command("{stall} {options}").stdout.lines()
+    expect printed.has("Order includes your standing order of 2 wheels a week, or all that fit.")
+    expect printed.has("Order is less than your standing order in 78.2% of weeks.")
+    expect_line(
+      "{options} --stock 16,0",
+      "1 wk old  2 wk old  Order  Price  Waste  Sellout",
+      "      16         0      1   7.00    0.0     0.0%",
+    )
+  })
+}
