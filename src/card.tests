@@ -76,6 +76,11 @@ fn long_run_figure(card: Str, label: Str) -> F64 {
   number(line.words().list()[1])
 }
 
+fn figure_after(card: Str, words: Str) -> F64? {
+  rest = try card.cut_text(words).1
+  number(try rest.words().first())
+}
+
 // Whether the range runs from the lowest of the figures to the highest, to one decimal place.
 fn Range.just_spans(self, figures: [F64]) -> Bool {
   rounding = 0.0501
@@ -351,6 +356,13 @@ fn expect_printed_averages(problem: Problem) {
     // A profit in the millions has more digits than either side works out.
     error = 1e-8 * average.abs()
     expect is_near(long_run_figure(card, label), average, within: rounding_of(label) + error)
+  }
+
+  told = figure_after(card, "Order is less than your standing order in ")
+  expect (told is none) == (problem.standing_order == 0)
+  if told is some(percentage) {
+    short_weeks = weeks.filter(((action, _)) => action.order < problem.standing_order)
+    expect is_near(percentage, short_weeks.sum(((_, week)) => week.chance * 100.0), within: 0.0501)
   }
 }
 
