@@ -1,12 +1,7 @@
 # Notes
 
 ## Open questions about the spec
-- **What should happen when the standing order won't fit?** The ticket says that the card orders at
-  least that many wheels, but rules 1 and 9 say that every order fits, and rule 2 that even a full
-  cooler has a line. Those rules win, so such a line orders all that fits, which may be nothing.
-  The plan assumes that the dairy neither charges for the rest nor sends them later. So it doesn't
-  hold back extra wheels, or mark down, just to keep room for later standing orders. If the dairy
-  does charge, the card's profit is too high by the cost of the wheels that didn't fit.
+None.
 
 ## Rules that must always hold
 These hold with any lead time and any standing order.
@@ -26,6 +21,7 @@ These hold with any lead time and any standing order.
     or after its shelf life.
 11. Looking up a stock tells me just what the card tells me for it.
 12. With a standing order of 0, every card and lookup is exactly as without one.
+13. How often I fall short of my standing order is what I'd get by following the printed card.
 
 ## Other rules
 - A week has one price, for every wedge, so a markdown covers all the cheese. The seller picks the
@@ -37,6 +33,8 @@ These hold with any lead time and any standing order.
 - The shelf life counts the week of delivery, so with 1, nothing is carried over.
 - An order has to fit on the day it arrives, even if nothing sells until then. Every wheel on hand or
   on order counts, if it would still be in date that day. A cut wheel takes up a whole wheel's place.
+- Where the standing order won't fit, the cooler wins, and the line orders all that fits. The dairy
+  neither charges for the rest nor sends them later, and the card needn't keep room for later ones.
 - A standing order that's larger than the cooler is accepted, and every line orders all that fits.
 - A standing order can keep the cooler so full that its deliveries are stuck in a rhythm, such as
   2, 0, 2, 0. The long-run profit then depends on the stock that she starts with. The card is the

@@ -18,7 +18,7 @@ pub fn text(model: Model, policy: Policy, lines: [Line], outlook: Outlook) -> Te
     instructions(model.problem),
     lookup_table(model.problem.cooler, body(model, policy.actions, lines)),
     legend,
-    summary(model.problem, outlook),
+    summary(model.problem, outlook) + standing_order_paragraph(model.problem, outlook),
     footer(model, policy, outlook),
   ].join("\n")
 }
@@ -60,7 +60,7 @@ fn instructions(problem: Problem) -> Text {
 fn standing_order_line(problem: Problem) -> Text {
   if problem.standing_order == 0 { return "" }
   wheels = problem.standing_order.with_noun("wheel", "wheels")
-  "Order includes your standing order of {wheels} a week.\n"
+  "Order includes your standing order of {wheels} a week, or all that fit.\n"
 }
 
 fn routine(cooler: Cooler) -> Text {
@@ -198,6 +198,15 @@ fn summary(problem: Problem, outlook: Outlook) -> Text {
   }
 
   "In the long run, starting with {start}:\n" + unicode.format_table(rows, [:left, :right])
+}
+
+fn standing_order_paragraph(problem: Problem, outlook: Outlook) -> Text {
+  if problem.standing_order == 0 { return "" }
+  """
+
+    Order is less than your standing order in {percent(outlook.shortfall)}% of weeks.
+
+    """
 }
 
 // A standing order that breaks even can be worked out as a hair below 0, which isn't a loss.

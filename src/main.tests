@@ -306,7 +306,7 @@ test "a whole card, with a standing order" with scenarios {
 
     Each week, throw out what you've had for 1 week, and find the wedges
     that are left below. Order that many wheels, and sell the oldest first.
-    Order includes your standing order of 1 wheel a week.
+    Order includes your standing order of 1 wheel a week, or all that fit.
 
     Order  Price  Waste  Sellout
         1   7.00    1.5    30.0%
@@ -321,6 +321,8 @@ test "a whole card, with a standing order" with scenarios {
       Waste       1.50  wedges a week
       Sellouts   30.0%  of weeks
       Markdowns   0.0%  of weeks
+
+    Order is less than your standing order in 0.0% of weeks.
 
     The card covers 1 stock. Profit settled after 1 round.
 
@@ -337,7 +339,7 @@ test "a whole card, with a standing order that makes a loss" with scenarios {
 
     Each week, throw out what you've had for 1 week, and find the wedges
     that are left below. Order that many wheels, and sell the oldest first.
-    Order includes your standing order of 3 wheels a week.
+    Order includes your standing order of 3 wheels a week, or all that fit.
 
     Order          Price  Waste  Sellout
         3  markdown 5.00   10.8     0.0%
@@ -352,6 +354,8 @@ test "a whole card, with a standing order that makes a loss" with scenarios {
       Waste       10.80  wedges a week
       Sellouts     0.0%  of weeks
       Markdowns  100.0%  of weeks
+
+    Order is less than your standing order in 0.0% of weeks.
 
     The card covers 1 stock. Profit settled after 1 round.
 

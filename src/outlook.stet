@@ -21,6 +21,7 @@ pub data Outlook {
   week: Forecast = Forecast {},  // The average week.
   wheels: F64 = 0.0,             // Wheels ordered per week.
   markdown: F64 = 0.0,           // The share of weeks at the reduced price.
+  shortfall: F64 = 0.0,          // The share of weeks that order less than the standing order.
   years_averaged: Int?,          // This is none if the averages settled.
 }
 
@@ -39,6 +40,7 @@ pub fn long_run(model: Model, actions: [Action], work: Size = max_work) -> Outlo
     outlook.week.sellout += share * week.sellout
     outlook.wheels += share * F64(action.order)
     if action.pricing is :reduced { outlook.markdown += share }
+    if action.order < model.problem.standing_order { outlook.shortfall += share }
   }
 
   outlook
