@@ -470,3 +470,23 @@ test "a card says how often it falls short of the standing order" with scenarios
     )
   })
 }
+
+test "a card that loses money for years says what the first one earns" with scenarios {
+  options = "--wheel-cost 60 --wedges-per-wheel 6 --cooler 2 --price 11.50 --demand 3:5,4:90,5:5"
+    + " --markdown-price 6.75 --markdown-demand 10:1,13:14,16:70,19:14,22:1"
+    + " --lead-time 1 --standing-order 2"
+  expected = """
+    Order is less than your standing order in 100.0% of weeks.
+    In the first year, expect a profit of -16.84 a week.
+    """
+  with_tool(() => {
+    printed = run_command("{stall} {options}").stdout
+    expect printed.lines().any(line => line.words().list() == ["Profit", "5.89", "a", "week"])
+    expect printed.contains("\n\n{expected}\n\n")
+    expect_line(
+      "{options} --coming 2 --stock 0,0",
+      "Due now  1 wk old  2 wk old  Order          Price  Waste  Sellout",
+      "      2         0         0      0  markdown 6.75    0.0    99.0%",
+    )
+  })
+}
