@@ -395,6 +395,15 @@ test "with a standing order, following the card gives the averages that it print
   expect_printed_averages(on_standing_order(seed))
 }
 
+test "following the card for 52 weeks earns the first year's profit that it prints" (seed: u32) {
+  problem = on_standing_order(seed)
+  card = card_for(problem, is_merged: true)
+  rows = read_rows(card)
+  earned = Stall.new(problem).totals_under(stock => look_up(rows, stock), 52)[0]
+  expect figure_after(card, "In the first year, expect a profit of ") is some(profit)
+    and is_near(profit, earned / 52.0, within: 0.00501)
+}
+
 // The profit over exactly 52,000 weeks varies by 96 with the week of the cycle that they begin in.
 test "the averages are right for a cycle that's still drifting" {
   cooler = Cooler { wheels: 2, wedges_per_wheel: 5, shelf_life: 4, lead_time: 2 }

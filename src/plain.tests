@@ -334,6 +334,17 @@ pub fn Stall.weeks_under(
   shares
 }
 
+// Returns what the plan can be expected to earn in this many weeks, from each cooler.
+pub fn Stall.totals_under(self, plan: fn(Stock) -> Action, weeks: Int) -> List<F64> {
+  followed = @following(plan)
+  var totals = List.filled(followed.size, 0.0)
+  for _ in 0..weeks {
+    totals = followed.map(choice => best_total([choice], totals, (_, week) => week.profit))
+  }
+
+  totals
+}
+
 // Returns the plan's long-run profit from each cooler.
 pub fn Stall.profits_under(self, plan: fn(Stock) -> Action) -> List<F64> {
   followed = @following(plan)
