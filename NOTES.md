@@ -21,7 +21,8 @@ These hold with any lead time and any standing order.
     or after its shelf life.
 11. Looking up a stock tells me just what the card tells me for it.
 12. With a standing order of 0, every card and lookup is exactly as without one.
-13. How often I fall short of my standing order is what I'd get by following the printed card.
+13. How often I fall short of my standing order, and my first year's profit, are what I'd get by
+    following the printed card.
 
 ## Other rules
 - A week has one price, for every wedge, so a markdown covers all the cheese. The seller picks the
@@ -48,6 +49,8 @@ These hold with any lead time and any standing order.
   none doesn't come back for it.
 - Waste and Sellout are for this week, and count the wheels due now. The long-run averages start
   with an empty cooler and nothing on order.
+- The first year is the first 52 weeks from that same start. Its profit is the expected sales, less
+  the wheels ordered in those weeks, divided by 52. What's left or on order counts for nothing.
 - Figures are rounded, so a sellout in 0.04% of weeks shows as 0.0%. A standing order's loss of
   under half a cent shows as 0.00, with no minus sign.
 - A state is a stock together with an order that fits beside it. So there are more states, which the

@@ -4,7 +4,7 @@ import unicode
 import ./cooler { Cooler }
 import ./lines { Line, are_exact, one_for_each }
 import ./model { Model }
-import ./outlook { Outlook }
+import ./outlook { Outlook, first_year_profit }
 import ./problem { Action, Problem }
 import ./solver { Policy }
 import ./stock { Stock }
@@ -18,7 +18,7 @@ pub fn text(model: Model, policy: Policy, lines: [Line], outlook: Outlook) -> Te
     instructions(model.problem),
     lookup_table(model.problem.cooler, body(model, policy.actions, lines)),
     legend,
-    summary(model.problem, outlook) + standing_order_paragraph(model.problem, outlook),
+    summary(model.problem, outlook) + standing_order_paragraph(model, policy.actions, outlook),
     footer(model, policy, outlook),
   ].join("\n")
 }
@@ -200,11 +200,15 @@ fn summary(problem: Problem, outlook: Outlook) -> Text {
   "In the long run, starting with {start}:\n" + unicode.format_table(rows, [:left, :right])
 }
 
-fn standing_order_paragraph(problem: Problem, outlook: Outlook) -> Text {
-  if problem.standing_order == 0 { return "" }
+fn standing_order_paragraph(model: Model, actions: [Action], outlook: Outlook) -> Text {
+  proved require model.allows_all(actions)
+
+  if model.problem.standing_order == 0 { return "" }
+  first_year = profit_cell(model.problem, first_year_profit(model, actions))
   """
 
     Order is less than your standing order in {percent(outlook.shortfall)}% of weeks.
+    In the first year, expect a profit of {first_year} a week.
 
     """
 }

@@ -323,6 +323,7 @@ test "a whole card, with a standing order" with scenarios {
       Markdowns   0.0%  of weeks
 
     Order is less than your standing order in 0.0% of weeks.
+    In the first year, expect a profit of 17.50 a week.
 
     The card covers 1 stock. Profit settled after 1 round.
 
@@ -356,6 +357,7 @@ test "a whole card, with a standing order that makes a loss" with scenarios {
       Markdowns  100.0%  of weeks
 
     Order is less than your standing order in 0.0% of weeks.
+    In the first year, expect a profit of -18.00 a week.
 
     The card covers 1 stock. Profit settled after 1 round.
 
@@ -488,5 +490,47 @@ test "a card that loses money for years says what the first one earns" with scen
       "Due now  1 wk old  2 wk old  Order          Price  Waste  Sellout",
       "      2         0         0      0  markdown 6.75    0.0    99.0%",
     )
+  })
+}
+
+test "a whole card, with a standing order that never fits" with scenarios {
+  expected = """
+    Cheese card: room for 2 wheels of 8 wedges, at 28.00 a wheel
+
+    Each week, throw out what you've had for 1 week, and find the wedges
+    that are left below. Order that many wheels, and sell the oldest first.
+    Order includes your standing order of 3 wheels a week, or all that fit.
+
+    Order          Price  Waste  Sellout
+        2  markdown 5.00    3.6    20.0%
+
+    Waste is the wedges you can expect to throw out at the end of that week.
+    Sellout is the chance that somebody wants a wedge and you have none.
+
+    In the long run, starting with an empty cooler:
+      Profit       6.00  a week
+      Ordered      2.00  wheels a week
+      Sold        12.40  wedges a week
+      Waste        3.60  wedges a week
+      Sellouts    20.0%  of weeks
+      Markdowns  100.0%  of weeks
+
+    Order is less than your standing order in 100.0% of weeks.
+    In the first year, expect a profit of 6.00 a week.
+
+    The card covers 1 stock. Profit settled after 1 round.
+
+    """
+  with_tool(() => {
+    expect run_command("{stall} --shelf-life 1 --cooler 2 --standing-order 3")
+      == CommandResult { stdout: expected }
+  })
+}
+
+// By hand: each week's wheel costs 20, and takes in 19.998 on average.
+test "a first year that loses under half a cent a week has no minus sign" with scenarios {
+  options = "--wheel-cost 20 --shelf-life 1 --demand 0:0.01,2:99.99 --standing-order 1"
+  with_tool(() => {
+    expect run_command("{tiny} {options}").stdout.contains("expect a profit of 0.00 a week")
   })
 }

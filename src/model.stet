@@ -254,6 +254,15 @@ pub fn Model.each_outcome(self, stock: Size, action: Action, visit: fn(Size, F64
   for level, chance in moves.chances { visit(moves.next_stocks[first + level], chance) }
 }
 
+// Returns this week's profit plus the value of what's left for next week.
+pub fn Model.worth(self, values: [F64], stock: Size, action: Action) -> F64 {
+  proved require @allows(stock, action)
+
+  var total = @profit(stock, action)
+  @each_outcome(stock, action, (next, chance) => total += chance * values[next])
+  total
+}
+
 // Lists what `each_outcome` passes on, since a claim can't speak of a callback.
 pub fn Model.outcomes(self, stock: Size, action: Action) -> List<(Size, F64)> {
   proved require @allows(stock, action)

@@ -1,5 +1,5 @@
-// What a seller can expect in the long run, if she starts with an empty cooler and follows a
-// policy.
+// What a seller can expect in the long run and in her first year, if she starts with an empty
+// cooler and follows a policy.
 
 import ./model { Model }
 import ./problem { Action, Forecast }
@@ -11,8 +11,10 @@ const settled_change = 1e-11
 // run of bad weeks. Such a policy is judged by up to this many years, after as many to warm up.
 const max_years = 1000
 
+const weeks_per_year = 52
+
 // As in the solver, each round takes half a step, so that a cycle doesn't swing forever.
-const rounds_per_year = 52 * 2
+const rounds_per_year = weeks_per_year * 2
 
 // The most outcomes that averaging may weigh, which takes a minute or two.
 const max_work = 60_000_000_000
@@ -44,6 +46,24 @@ pub fn long_run(model: Model, actions: [Action], work: Size = max_work) -> Outlo
   }
 
   outlook
+}
+
+// Returns the first year's profit per week. Cheese that's left or still on order counts for
+// nothing.
+pub fn first_year_profit(model: Model, actions: [Action]) -> F64 {
+  proved require model.allows_all(actions)
+  claim terminates
+
+  reached = reached_stocks(model, actions)
+
+  // What the rest of the year earns from each stock, working back from its last week.
+  var totals = List.filled(model.stocks.size, 0.0)
+  for _ in 0..weeks_per_year {
+    later = copy totals
+    for stock in reached { totals[stock] = model.worth(later, stock, actions[stock]) }
+  }
+
+  totals[0] / F64(weeks_per_year)
 }
 
 // Returns the share of weeks that begin with each stock. If those shares didn't settle, it also

@@ -69,7 +69,7 @@ fn review(model: Model, edit actions: [Action], best: Settled) -> Bool {
   earned = settle(
     model,
     max(4 * best.rounds, review_work / model.outcome_count_of(actions)),
-    (values, stock) => worth(model, values, stock, actions[stock]),
+    (values, stock) => model.worth(values, stock, actions[stock]),
     (low, high) => max(high, best.highest_gain) - low <= allowance,
     (so_far, passes) => can_improve_safely(model, actions, best, so_far, allowance, passes),
   ) else return false
@@ -104,8 +104,7 @@ fn improve(model: Model, edit actions: [Action], earned: Settled) -> Bool {
   doubt = tolerance_for(model) * (1.0 + F64(earned.rounds) / 2.0)
   var is_changed = false
   for stock, edit action in actions {
-    if worth(model, earned.values, stock, action)
-        < best_worth(model, earned.values, stock) - doubt {
+    if model.worth(earned.values, stock, action) < best_worth(model, earned.values, stock) - doubt {
       action = choose(model, earned.values, stock, doubt / 2.0)
       is_changed = true
     }
@@ -199,15 +198,6 @@ fn stretch(rounds: Int) -> Int {
   if rounds < 200 { 1 } else { rounds / 8 }
 }
 
-// Returns this week's profit plus the value of what's left for next week.
-fn worth(model: Model, values: [F64], stock: Size, action: Action) -> F64 {
-  proved require model.allows(stock, action)
-
-  var total = model.profit(stock, action)
-  model.each_outcome(stock, action, (next, chance) => total += chance * values[next])
-  total
-}
-
 fn best_worth(model: Model, values: [F64], stock: Size) -> F64 {
   proved require stock < model.stocks.size
 
@@ -215,7 +205,7 @@ fn best_worth(model: Model, values: [F64], stock: Size) -> F64 {
   room = model.rooms[stock]
   for order in model.problem.least_order(room)..=room {
     for pricing in Pricing.all {
-      best = max(best, worth(model, values, stock, Action { order, pricing }))
+      best = max(best, model.worth(values, stock, Action { order, pricing }))
     }
   }
 
@@ -238,7 +228,7 @@ fn choose(model: Model, values: [F64], stock: Size, margin: F64) -> Action {
   for order in model.problem.least_order(room)..=room {
     for pricing in Pricing.all {
       action = Action { order, pricing }
-      if worth(model, values, stock, action) >= good_enough { return action }
+      if model.worth(values, stock, action) >= good_enough { return action }
     }
   }
 
