@@ -99,6 +99,22 @@ pub fn on_standing_order(seed: u32) -> Problem {
   Problem { ..problem, cooler, standing_order: rng.between(1, wheels) }
 }
 
+// She orders ahead, and could sell more than her cooler lets her order. Many rhythms of deliveries
+// then earn almost the same. The market is rained off once a year.
+pub fn busy(seed: u32) -> Problem {
+  var rng = random.new(seed)
+  (wheels, wedges_per_wheel) = (rng.between(3, 5), rng.between(2, 4))
+  cooler = Cooler { wheels, wedges_per_wheel, shelf_life: 3, lead_time: 2 }
+  usual = cooler.capacity() * rng.between(45, 70) / 100
+  Problem {
+    cooler,
+    wheel_cost: Cents.units(wedges_per_wheel * rng.between(200, 900)),
+    full: offer(10.75, "0:2,{usual - 1}:24,{usual}:50,{usual + 1}:24"),
+    reduced: offer(Cents.units(rng.between(500, 900)), "0:2,{2 * usual}:98"),
+    standing_order: rng.between(0, 2),
+  }
+}
+
 fn priced_to_suit(cooler: Cooler, edit rng: random.Rng) -> Problem {
   price = rng.between(2, [20, 2000, 2000, 7_000_000_000][rng.below(4)])
   cost = rng.between(0, price * cooler.wedges_per_wheel * 11 / 10)

@@ -1,7 +1,7 @@
 import ./cooler { Cooler }
 import ./plain { Stall }
 import ./problem { Cents, Problem }
-import ./samples { Small, brie, is_near, offer, with_lead_time }
+import ./samples { Small, brie, busy, is_near, offer, ordered_ahead, varied, with_lead_time }
 import ./stock { Stock }
 
 fn actions_for(problem: Problem) -> Map<Stock, Action> {
@@ -142,6 +142,15 @@ test "nearly equal plans settle as quickly in a currency with large numbers" {
     }
 
     expect solve(Model.new(problem)).rounds < 20_000
+  }
+}
+
+// A round of the largest problem takes a few milliseconds, with a usual number of levels.
+test "the profit settles in 3,000 rounds, however many weeks it takes to tell plans apart" (
+  seed: u32,
+) {
+  for problem in [busy(seed), ordered_ahead(seed), varied(seed)] {
+    expect solve(Model.new(problem)).rounds <= 3000
   }
 }
 
