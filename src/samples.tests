@@ -3,7 +3,8 @@
 import random
 import ./cooler { Cooler, LeadTime }
 import ./demand { Demand, Hundredths, Level, Percent }
-import ./problem { Cents, Money, Offer, Problem }
+import ./model { Model }
+import ./problem { Action, Cents, Money, Offer, Pricing, Problem }
 
 pub fn offer(price: Money, odds: Str) -> Offer {
   Offer { price, demand: Demand.read(odds) else panic("a test's odds add up to 100") }
@@ -165,6 +166,15 @@ pub fn by_the_wheel(seed: u32) -> Problem {
     full: offer(7, "{usual - wedges}:{rare},{usual}:{100 - 2 * rare},{usual + wedges}:{rare}"),
     reduced: offer(5, List.filled_by(10, fewer => "{usual - fewer}:10").join(",")),
   }
+}
+
+// Picks any allowed action for each stock, however poor.
+pub fn any_plan(model: Model, seed: u32) -> List<Action> {
+  var rng = random.new(~seed)
+  model.rooms.map(room => Action {
+    order: rng.between(model.problem.least_order(room), room),
+    pricing: Pricing.all[rng.below(2)],
+  })
 }
 
 pub fn is_near(a: F64, b: F64, within: F64 = 1e-9) -> Bool { (a - b).abs() <= within }
