@@ -77,6 +77,9 @@ These hold with any lead time and any standing order.
   has might not be the best. A round weighs one outcome for each state and each level of demand at
   either price. With a standing order, that still counts every state, but not the checks for stuck
   rhythms, which can add about as much work again.
+- Where the profit is slow to settle, the solver tries policy iteration on the side. A try that fails
+  doesn't count toward the limit, so it can't cost her a card, though all of them together can take
+  four times the work of the rounds. If one succeeds, each of its steps counts as a round.
 - If the card's long-run averages haven't settled after 2,000 years of weeks, they're taken over the
   last 1,000, and the card says so. If that would weigh over 60 billion outcomes, both spans are
   shorter. A plan that repeats only after hundreds of weeks is treated the same way, and its profit

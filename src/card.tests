@@ -6,8 +6,8 @@ import ./outlook
 import ./plain { Outcome, Stall }
 import ./problem { Offer }
 import ./samples {
-  Small, brie, by_the_wheel, drifting, is_near, offer, on_standing_order, ordered_ahead, overpriced,
-  varied,
+  Small, brie, busy, by_the_wheel, drifting, is_near, offer, on_standing_order, ordered_ahead,
+  overpriced, varied,
 }
 import ./solver
 import ./stock { Stock }
@@ -429,6 +429,14 @@ fn expect_best_from_each_stock(problem: Problem) {
 
 test "from any stock, no plan that keeps to the standing order beats the card" (seed: u32) {
   expect_best_from_each_stock(on_standing_order(seed))
+}
+
+test "nor does any plan beat a busy stall's card, which it takes leaps to find" (seed: FewSeeds) {
+  problem = Problem { ..busy(seed), standing_order: 0 }
+  rows = read_rows(card_for(problem, is_merged: true))
+  stall = Stall.new(problem, has_surprises: true)
+  expect stall.is_best(stock => look_up(rows, stock), allowance(problem))
+  expect stall.improvement(stock => look_up(rows, stock), allowance(problem)) == none
 }
 
 test "the card loses the least that it can when nothing ever sells" {

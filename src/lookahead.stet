@@ -1,7 +1,14 @@
 // Works out what each stock is worth, by looking further and further ahead.
 
+import ./leap { Leap }
 import ./model { Model }
 import ./problem { Action, Pricing, to_float }
+
+// Each leap looks four times as far ahead, so these reach trillions of weeks.
+const max_leaps = 18
+
+// Policy iteration nearly always ends in a few steps, but rounding could keep it going.
+const max_steps = 30
 
 pub data Lookahead {
   values: List<F64>,  // How much more each stock is worth than an empty cooler.
@@ -27,7 +34,7 @@ pub fn settle(
 ) -> Lookahead? {
   proved require if plan is some(actions) { model.allows_all(actions) }
 
-  var start = List.filled(model.stocks.size, 0.0), steps = 0
+  var start = List.filled(model.stocks.size, 0.0), steps = 0, earlier_gap = F64.infinity()
   var ahead = Lookahead { values: start, gains: start }
   for rounds in 1..=max_rounds {
     ahead.take_round(model, plan)
@@ -35,6 +42,15 @@ pub fn settle(
     if is_settled(ahead) { return ahead }
     if rounds >= 64 and rounds.is_power_of_two() {
       if can_get_stuck(model) and is_each_settled(ahead, rounds / 4) { return ahead }
+
+      // While the gap closes quickly, rounds are cheaper than leaps. Those work on a copy, so
+      // whatever would settle without them still does.
+      if ahead.gap() > earlier_gap / 4.0 {
+        leapt = settle_by_leaps(model, plan, ahead, is_settled, is_each_settled)
+        if leapt is not none { return leapt }
+      }
+
+      earlier_gap = ahead.gap()
     }
 
     // Full steps would swing forever when the best plan is a cycle, such as a wheel every other
@@ -51,6 +67,66 @@ pub fn settle(
   }
 
   none
+}
+
+// Rounds take as many weeks to tell two plans apart as she would, which can be millions. This gets
+// there in a few leaps, or gives up after about twice the work that the rounds have had.
+fn settle_by_leaps(
+  model: Model,
+  plan: [Action]?,
+  take ahead: Lookahead,
+  is_settled: fn(Lookahead) -> Bool,
+  is_each_settled: fn(Lookahead, Size) -> Bool,
+) -> Lookahead? {
+  proved require if plan is some(actions) { model.allows_all(actions) }
+
+  passes = ahead.rounds / 4
+  work_per_round = plan.map(actions => model.outcome_count_of(actions)) else model.outcome_count()
+  var work_left = 2 * ahead.rounds * work_per_round
+  for _ in 0..max_leaps {
+    if not ahead.leap(model, plan, edit work_left) { break }
+    if is_settled(ahead) or (can_get_stuck(model) and is_each_settled(ahead, passes)) {
+      return ahead
+    }
+  }
+
+  none
+}
+
+// Values each stock at what it earns in a leap, plus the old value of the stock where that ends.
+// With no plan, it finds the best for this by policy iteration. Returns false if the work ran out,
+// or the values grew so large that their rounding could pass for a settled profit.
+fn Lookahead.leap(edit self, model: Model, plan: [Action]?, edit work_left: Int) -> Bool {
+  proved require if plan is some(actions) { model.allows_all(actions) }
+
+  (weeks, tolerance) = (3.0 * @weeks, tolerance_for(model))
+  stocks = List.filled_by(model.stocks.size, stock => Size(stock))
+  landing = copy @values
+  @weeks += weeks
+  for _ in 0..max_steps {
+    chosen: List<Action> = if plan is none { choose_all(model, @values, 0.0) } else { [] }
+
+    // It takes several of these to get anywhere, so one that's dear isn't worth finishing.
+    leap = Leap.of(model, plan else chosen, stocks, weeks, work_left / 4) else return false
+    work_left -= leap.work + if plan is none { 2 * model.outcome_count() } else { 0 }
+
+    added = leap.totals(@errors(landing, weeks))
+    for stock, edit value in @values { value += added[stock] - added[0] }
+    if not @values.all(value => 16.0 * F64.epsilon() * value.abs() <= tolerance) { return false }
+
+    @take_round(model, plan)
+    if @errors(landing, weeks).all(error => error.abs() <= tolerance / 16.0) { break }
+  }
+
+  true
+}
+
+// The values are right for a leap when each has risen by its gain for every week. This returns how
+// far short each is, per week.
+fn Lookahead.errors(self, landing: [F64], weeks: F64) -> List<F64> {
+  List.filled_by(landing.size, stock => {
+    @gains[stock] - @gains[0] - (@values[stock] - landing[stock]) / weeks
+  })
 }
 
 // With no standing order she can always let the cooler empty, so every stock has the same best

@@ -101,8 +101,9 @@ fn improve(model: Model, edit actions: [Action], earned: Lookahead) -> Bool {
   proved require model.allows_all(actions)
   claim model.allows_all(actions)
 
-  // The values may be off by the tolerance for each week that they cover.
-  doubt = tolerance_for(model) * (1.0 + earned.weeks)
+  // The values may be off by the tolerance for each week that the rounds cover, which is two of
+  // them. A leap's weeks don't count, since it goes much further than it needs to.
+  doubt = tolerance_for(model) * (1.0 + F64(earned.rounds) / 2.0)
   var is_changed = false
   for stock, edit action in actions {
     if model.worth(earned.values, stock, action) < best_worth(model, earned.values, stock) - doubt {

@@ -8,7 +8,7 @@ set -eu
 # Each week 999 wedges sell for 4 more than they cost, and none is wasted.
 grep -Eqx '  Profit +3996.00  a week' card
 grep -Eqx '  Waste +0.00  wedges a week' card
-grep -Eq 'settled after [1-9],[0-9]{3} rounds' card
+grep -Eq 'settled after [1-9][0-9]{2} rounds' card
 
 # Here the profit settles at once, but a review of the lines would take minutes without its limit.
 start=$(date +%s)
