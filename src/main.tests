@@ -534,3 +534,39 @@ test "a first year that loses under half a cent a week has no minus sign" with s
     expect run_command("{tiny} {options}").stdout.contains("expect a profit of 0.00 a week")
   })
 }
+
+test "one wheel is ordered where four would earn exactly the same" with scenarios {
+  with_tool(() => {
+    expect_line(
+      "--wheel-cost 151 --wedges-per-wheel 16 --shelf-life 6 --cooler 5 --stock 0,0,0,0,7"
+        + " --price 10.75 --demand 14:20,16:80 --markdown-price 5.50 --markdown-demand 36:90,37:10",
+      "1 wk old  2 wk old  3 wk old  4 wk old  5 wk old  Order  Price  Waste  Sellout",
+      "       0         0         0         0         7      1  10.75    0.0     0.0%",
+    )
+  })
+}
+
+test "the full price is charged where a markdown would earn exactly the same" with scenarios {
+  ages = List.filled_by(9, at => "{at + 1} wk old").join("  ")
+  wedges = [0, 0, 0, 0, 0, 5, 0, 0, 0].map(count => "       {count}").join("  ")
+  with_tool(() => {
+    expect_line(
+      "--wheel-cost 12 --wedges-per-wheel 6 --shelf-life 10 --cooler 2 --lead-time 1"
+        + " --price 8.25 --demand 0:10,1:90 --markdown-price 5.25 --markdown-demand 2:100"
+        + " --coming 0 --stock 0,0,0,0,0,5,0,0,0",
+      "Due now  {ages}  Order  Price  Waste  Sellout",
+      "      0  {wedges}      0   8.25    0.0     0.0%",
+    )
+  })
+}
+
+test "she starts with five wheels where eight would earn exactly the same" with scenarios {
+  with_tool(() => {
+    expect_line(
+      "--wheel-cost 106 --wedges-per-wheel 12 --cooler 8 --lead-time 1 --coming 0 --stock 0,0"
+        + " --price 12.25 --demand 66:5,132:95 --markdown-price 10 --markdown-demand 181:10,362:90",
+      "Due now  1 wk old  2 wk old  Order  Price  Waste  Sellout",
+      "      0         0         0      5  12.25    0.0   100.0%",
+    )
+  })
+}
