@@ -439,6 +439,22 @@ test "nor does any plan beat a busy stall's card, which it takes leaps to find" 
   expect stall.improvement(stock => look_up(rows, stock), allowance(problem)) == none
 }
 
+fn expect_no_missed_tie(problem: Problem) {
+  rows = read_rows(card_for(problem, is_merged: true))
+  stall = Stall.new(problem, has_surprises: true)
+  expect stall.missed_tie(stock => look_up(rows, stock), allowance(problem) / 10_000.0) == none
+}
+
+test "no line could have a smaller order or the full price, and earn just the same" (seed: u32) {
+  expect_no_missed_tie(varied(seed))
+}
+
+test "nor could any line with a lead time" (seed: u32) { expect_no_missed_tie(ordered_ahead(seed)) }
+
+test "nor could any line with a standing order" (seed: u32) {
+  expect_no_missed_tie(on_standing_order(seed))
+}
+
 test "the card loses the least that it can when nothing ever sells" {
   cooler = Cooler { wheels: 2, wedges_per_wheel: 1, shelf_life: 3, lead_time: 1 }
   (full, reduced) = (offer(11.95, "0:100"), offer(10.89, "0:100"))

@@ -345,6 +345,51 @@ pub fn Stall.totals_under(self, plan: fn(Stock) -> Action, weeks: Int) -> List<F
   totals
 }
 
+// Returns what the plan earns from each cooler in 5,000 weeks, going by half weeks so that a cycle
+// evens out. It's none if the weekly profits are still changing by then.
+fn even_totals(followed: [Choice]) -> List<F64>? {
+  only: List<List<Choice>> = followed.map(choice => [choice])
+  var totals = List.filled(only.size, 0.0), earlier = copy totals
+  for halves in 1..=10_000 {
+    added = look_further(only, edit totals)
+    noise = 1e-14 * max(most(totals), -least(totals))
+    if every at, amount in added { (amount - earlier[at]).abs() <= noise } {
+      return List.filled_by(totals.size, at => totals[at] + added[at] * F64(10_000 - halves) / 2.0)
+    }
+
+    earlier = added
+  }
+
+  none
+}
+
+// Looks for a line that could have a smaller order, or the same one at the full price, and earn the
+// same from its stock to within the margin. That's both if it's changed once, and for good.
+pub fn Stall.missed_tie(self, plan: fn(Stock) -> Action, margin: F64) -> Improvement? {
+  followed = @following(plan)
+  totals = try even_totals(followed)
+  for at, stock in @stocks() {
+    planned = followed[at].action
+    worth = best_total([followed[at]], totals, (_, week) => week.profit)
+
+    // The choices are listed by their order, with the full price first.
+    for choice in @choices[at] {
+      if choice.action == planned { break }
+      if (best_total([choice], totals, (_, week) => week.profit) - worth).abs() > margin {
+        continue
+      }
+
+      var changed = copy followed
+      changed[at] = choice
+      if even_totals(changed) is some(after) and after[at] >= totals[at] - margin {
+        return Improvement { stock, planned, better: choice.action, gain: after[at] - totals[at] }
+      }
+    }
+  }
+
+  none
+}
+
 // Returns the plan's long-run profit from each cooler.
 pub fn Stall.profits_under(self, plan: fn(Stock) -> Action) -> List<F64> {
   followed = @following(plan)
