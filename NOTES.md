@@ -23,6 +23,8 @@ These hold with any lead time and any standing order.
 12. With a standing order of 0, every card and lookup is exactly as without one.
 13. How often I fall short of my standing order, and my first year's profit, are what I'd get by
     following the printed card.
+14. Neither speed nor breaking a tie costs me long-run profit, beyond the tolerance.
+15. A problem that value iteration alone would settle within the limit gets a card.
 
 ## Other rules
 - A week has one price, for every wedge, so a markdown covers all the cheese. The seller picks the
@@ -67,8 +69,11 @@ These hold with any lead time and any standing order.
   It's allowed once for settling and once for ties, so the card may earn twice that much less than
   the best plan. Where that's finer than the arithmetic can tell, as when nothing sells, it's 10⁻¹⁴
   of what the standing order costs over a shelf life.
-- In a tie, the smaller order wins, and then the full price. But a gain isn't put off forever just
-  because next week would do as well. A line is changed if doing something else once would earn
+- Where changing a line earns just the same, the smaller order wins, and then the full price. Taken
+  once, the change may lose a hundredth of the tolerance. If the line would come up again, it may
+  lose the tolerance in 16,000 years. README.md says which ties can be missed.
+- A gain isn't put off forever just because next week would do as well.
+  A line is changed if doing something else once would earn
   clearly more, which is twice the tolerance for each week that it takes to tell.
   The lines are checked up to 20 times. Each check gets about a second, or four times the solver's
   rounds if that's more. If it can't tell by then, the lines stand, and rule 6 still holds. So a

@@ -263,6 +263,26 @@ pub fn Model.worth(self, values: [F64], stock: Size, action: Action) -> F64 {
   total
 }
 
+// Lists these stocks and all that the actions can lead to from them, beginning with the last one
+// given. A good policy only ever leads to a small part of the stocks that the cooler can hold.
+pub fn Model.reached(self, actions: [Action], take waiting: List<Size>) -> List<Size> {
+  proved require @allows_all(actions)
+  claim every stock in result { stock < actions.size }
+
+  var is_reached = List.filled(actions.size, false)
+  var reached = List<Size>()
+  while waiting.pop() is some(stock) {
+    decreases (is_reached.count(is_done => not is_done), waiting.size)
+
+    if is_reached[stock] { continue }
+    is_reached[stock] = true
+    reached.push(stock)
+    @each_outcome(stock, actions[stock], (next, _) => waiting.push(next))
+  }
+
+  reached
+}
+
 // Lists what `each_outcome` passes on, since a claim can't speak of a callback.
 pub fn Model.outcomes(self, stock: Size, action: Action) -> List<(Size, F64)> {
   proved require @allows(stock, action)

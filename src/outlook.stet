@@ -54,7 +54,7 @@ pub fn first_year_profit(model: Model, actions: [Action]) -> F64 {
   proved require model.allows_all(actions)
   claim terminates
 
-  reached = reached_stocks(model, actions)
+  reached = model.reached(actions, [0])
 
   // What the rest of the year earns from each stock, working back from its last week.
   var totals = List.filled(model.stocks.size, 0.0)
@@ -72,7 +72,7 @@ fn shares_of_weeks(model: Model, actions: [Action], work: Size) -> (List<F64>, I
   require work >= 2 * rounds_per_year * model.outcome_count()  // Enough for one year.
   proved require model.allows_all(actions)
 
-  reached = reached_stocks(model, actions)
+  reached = model.reached(actions, [0])
   var shares = List.filled(model.stocks.size, 0.0), week_later = copy shares, averages = copy shares
   shares[0] = 1.0
 
@@ -109,24 +109,4 @@ fn shares_of_weeks(model: Model, actions: [Action], work: Size) -> (List<F64>, I
   }
 
   (averages, years)
-}
-
-// A good policy only ever leads to a small part of the stocks that the cooler can hold.
-fn reached_stocks(model: Model, actions: [Action]) -> List<Size> {
-  proved require model.allows_all(actions)
-  claim every stock in result { stock < actions.size }
-
-  var is_reached = List.filled(actions.size, false)
-  var reached = List<Size>()
-  var waiting: List<Size> = [0]
-  while waiting.pop() is some(stock) {
-    decreases (is_reached.count(is_done => not is_done), waiting.size)
-
-    if is_reached[stock] { continue }
-    is_reached[stock] = true
-    reached.push(stock)
-    model.each_outcome(stock, actions[stock], (next, _) => waiting.push(next))
-  }
-
-  reached
 }

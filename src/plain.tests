@@ -363,6 +363,10 @@ fn even_totals(followed: [Choice]) -> List<F64>? {
   none
 }
 
+pub fn Stall.even_totals_under(self, plan: fn(Stock) -> Action) -> List<F64>? {
+  even_totals(@following(plan))
+}
+
 // Looks for a line that could have a smaller order, or the same one at the full price, and earn the
 // same from its stock to within the margin. That's both if it's changed once, and for good.
 pub fn Stall.missed_tie(self, plan: fn(Stock) -> Action, margin: F64) -> Improvement? {

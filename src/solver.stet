@@ -4,6 +4,7 @@ import ./bounds
 import ./lookahead { Lookahead, best_worth, choose, choose_all, settle, tolerance_for }
 import ./model { Model }
 import ./problem { Action }
+import ./ties { break_ties }
 
 // Work is counted in outcomes weighed, which is `Model.outcome_count` for each round. This much
 // takes several minutes.
@@ -53,7 +54,35 @@ pub fn solve(model: Model, work: Size = max_work) -> Policy {
     if not review(model, edit actions, best) { break }
   }
 
-  Policy { actions, rounds: best.rounds }
+  Policy { actions: with_ties_broken(model, actions, best), rounds: best.rounds }
+}
+
+// Near ties could add up, or lead into a poorer rhythm by a freak. So the changes only stand if the
+// long-run profit is shown to be as close to the best as any card's has to be.
+fn with_ties_broken(model: Model, take actions: List<Action>, best: Lookahead) -> List<Action> {
+  proved require model.allows_all(actions)
+  claim model.allows_all(result)
+
+  var changed = copy actions
+  break_ties(model, edit changed, review_rounds(model, actions, best))
+  if changed == actions { return actions }
+
+  allowance = 2.0 * tolerance_for(model)
+  earned = settle(
+    model,
+    changed,
+    review_rounds(model, changed, best),
+    so_far => best.highest_gain - so_far.lowest_gain <= allowance,
+    (so_far, passes) => bounds.are_close(
+      model, best.gains, changed, so_far.gains, allowance, passes,
+    ),
+  )
+
+  if earned is none { actions } else { changed }
+}
+
+fn review_rounds(model: Model, actions: [Action], best: Lookahead) -> Int {
+  max(4 * best.rounds, review_work / model.outcome_count_of(actions))
 }
 
 // With round demand levels, a few spare wedges can be carried forever. Selling them next week is
@@ -70,7 +99,7 @@ fn review(model: Model, edit actions: [Action], best: Lookahead) -> Bool {
   earned = settle(
     model,
     actions,
-    max(4 * best.rounds, review_work / model.outcome_count_of(actions)),
+    review_rounds(model, actions, best),
     so_far => max(so_far.highest_gain, best.highest_gain) - so_far.lowest_gain <= allowance,
     (so_far, passes) => can_improve_safely(model, actions, best, so_far, allowance, passes),
   ) else return false

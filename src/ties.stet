@@ -1,0 +1,142 @@
+// Gives each tie to the smaller order, and then to the full price.
+//
+// The solver's values are too rough to show every tie, and mending one line can leave another tied.
+// So this goes over the finished plan, with much finer values.
+
+import ./leap { Leap }
+import ./lookahead { Lookahead, settle, tolerance_for }
+import ./model { Model }
+import ./problem { Action, Pricing }
+
+// Changing a line can free another, but the second or third pass nearly always finds nothing.
+const max_passes = 20
+
+// The most outcomes to weigh in following changed lines, which takes a few seconds.
+const max_work = 3_000_000_000
+
+// If the gains never all meet, the values look this far ahead.
+const max_weeks = 10_000_000.0
+
+// A changed line is followed for this many leaps, of a thousand years each.
+const leaps = 16
+const weeks_per_leap = 52_000.0
+
+// Each pass may take this many rounds to value the stocks.
+pub fn break_ties(model: Model, edit actions: [Action], max_rounds: Int) {
+  proved require model.allows_all(actions)
+  claim model.allows_all(actions)
+
+  tolerance = tolerance_for(model)
+  var work_left = max_work
+  for _ in 0..max_passes {
+    earned = settle(
+      model,
+      actions,
+      max_rounds,
+      so_far => are_fine(so_far, tolerance) or so_far.rounds >= max_rounds,
+      (_, _) => false,
+    ) else return
+
+    var is_changed = false
+    for stock in 0..actions.size {
+      for action in tied_actions(model, earned.values, stock, actions[stock], tolerance) {
+        if work_left <= 0 { return }
+        if change_if_as_good(model, edit actions, stock, action, edit work_left) {
+          is_changed = true
+          break
+        }
+      }
+    }
+
+    if not is_changed { return }
+  }
+}
+
+// Whether looking as far again would hardly move the values.
+fn are_fine(ahead: Lookahead, tolerance: F64) -> Bool {
+  ahead.gap() * ahead.weeks <= tolerance / 1000.0 or ahead.weeks >= max_weeks
+}
+
+// Lists the actions that she'd prefer to the planned one, and that earn the same if they're taken
+// just once. The one that she'd like most comes first.
+fn tied_actions(
+  model: Model,
+  values: [F64],
+  stock: Size,
+  planned: Action,
+  tolerance: F64,
+) -> List<Action> {
+  proved require model.allows(stock, planned)
+  claim every action in result {
+    model.allows(stock, action)
+      and model.problem.keeps_standing_order(model.stocks[stock], action.order)
+  }
+
+  worth = model.worth(values, stock, planned)
+  room = model.rooms[stock]
+  var tied = List<Action>()
+  for order in model.problem.least_order(room)..=room {
+    for pricing in Pricing.all {
+      action = Action { order, pricing }
+      if action == planned { return tied }
+
+      // The solver has already spent the tolerance for ties, so these can lose next to nothing.
+      gain = model.worth(values, stock, action) - worth
+      if -tolerance / 100.0 <= gain <= tolerance { tied.push(action) }
+    }
+  }
+
+  tied
+}
+
+// An action that ties once can still put off a gain forever, if it leads back to its own stock. So
+// then the plan is followed both ways. Returns whether the line was changed.
+fn change_if_as_good(
+  model: Model,
+  edit actions: [Action],
+  stock: Size,
+  action: Action,
+  edit work_left: Int,
+) -> Bool {
+  proved require model.allows_all(actions) and model.allows(stock, action)
+  proved require model.problem.keeps_standing_order(model.stocks[stock], action.order)
+  claim model.allows_all(actions)
+
+  planned = replace(edit actions[stock], action)
+  later = model.reached(actions, model.outcomes(stock, action).map(((next, _)) => next))
+  work_left -= later.size * model.level_count(action.pricing)
+  if not later.has(stock) { return true }
+
+  changed = earnings(model, actions, stock, edit work_left)
+  actions[stock] = planned
+  after = changed else return false
+  before = earnings(model, actions, stock, edit work_left) else return false
+  if after < before - tolerance_for(model) { return false }
+
+  actions[stock] = action
+  true
+}
+
+// Returns all that the actions earn from this stock over the leaps, or none if it's too much work.
+fn earnings(model: Model, actions: [Action], start: Size, edit work_left: Int) -> F64? {
+  proved require model.allows_all(actions) and start < actions.size
+
+  // One line mustn't use up the work for all the others.
+  allowed = work_left / 8
+  stocks = model.reached(actions, [start])
+  leap = Leap.of(model, actions, stocks, weeks_per_leap, allowed) else {
+    work_left -= allowed
+    return none
+  }
+
+  // Taking the leaps is about as much work as making one.
+  work_left -= 2 * leap.work
+  var weekly = stocks.map(stock => model.profit(stock, actions[stock])), earned = 0.0
+  for _ in 0..leaps {
+    totals = leap.totals(weekly)
+    earned += totals[0]
+    weekly = totals.map(total => total / weeks_per_leap)
+  }
+
+  earned
+}
