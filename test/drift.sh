@@ -26,3 +26,18 @@ grep -A 2 '^In the first year' card | grep -q '^These averages still drift'
 solve 28.83 0,0,0,0,0,0,0 --wheel-cost 153 --wedges-per-wheel 32 --shelf-life 8 --cooler 4 \
   --price 7.50 --demand 7:1,10:14,13:70,16:14,19:1 --lead-time 1 --standing-order 4 \
   --markdown-price 5.50 --markdown-demand 20:5,22:90,24:5
+
+# The same for stalls of many sizes, whose standing order brings more than they can sell.
+for wedges in 6 16 24; do
+  for cooler in 5 6; do
+    for stock in 0,0,0,0 0,0,0,0,0; do
+      for step in 1 $((wedges / 5 + 1)); do
+        odds="$step:4,$((2 * step)):10,$((3 * step)):20,$((4 * step)):32,$((5 * step)):20"
+        solve '-?[0-9.]+' $stock --wheel-cost $((3 * wedges)) --wedges-per-wheel $wedges \
+          --shelf-life $(((${#stock} + 3) / 2)) --cooler $cooler --lead-time 1 --standing-order 4 \
+          --price 5 --demand "$odds,$((6 * step)):14" \
+          --markdown-price 3.75 --markdown-demand "$odds,$((9 * step)):14"
+      done
+    done
+  done
+done
