@@ -10,7 +10,7 @@ import ./problem { Action }
 
 // Smaller chances count as none. Left to dwindle, they'd become subnormal floats, on which
 // arithmetic is dozens of times slower.
-const least_chance = 1e-30
+pub const least_chance = 1e-30
 
 // This many take up a few hundred megabytes.
 const max_links = 8_000_000

@@ -1,6 +1,7 @@
 // What a seller can expect in the long run and in her first year, if she starts with an empty
 // cooler and follows a policy.
 
+import ./leap { least_chance }
 import ./model { Model }
 import ./problem { Action, Forecast }
 
@@ -101,6 +102,7 @@ fn shares_of_weeks(model: Model, actions: [Action], work: Size) -> (List<F64>, I
     for stock in reached {
       step = (replace(edit week_later[stock], 0.0) - shares[stock]) / 2.0
       shares[stock] += step
+      if shares[stock] < least_chance { shares[stock] = 0.0 }
       change += step.abs()
       if round >= rounds { averages[stock] += shares[stock] / F64(rounds) }
     }
