@@ -31,6 +31,7 @@ data Row {
 
 pub type Leap {
   pub readonly work: Int,  // What it took to make, in outcomes weighed.
+  weeks: F64,
   rows: List<Row>,
   order: List<Size> = [],  // The rows, as they were eliminated.
   links: Int = 0,
@@ -54,6 +55,7 @@ pub fn Leap.of(
 
   var leap = Leap {
     work: stocks.size * work_to_store,
+    weeks,
     rows: List.filled(stocks.size, Row { ending: 1.0 / weeks }),
     slots: List.filled(stocks.size, Size(0)),
   }
@@ -147,6 +149,19 @@ pub fn Leap.totals(self, take amounts: List<F64>) -> List<F64> {
   }
 
   amounts
+}
+
+// Takes the chance of each of its stocks before a leap, and returns the chances after it.
+pub fn Leap.endings(self, take chances: List<F64>) -> List<F64> {
+  for at in @order {
+    pass_on(edit chances, at, @rows[at].onward, @rows[at].leaving)
+  }
+
+  for at in reverse @order {
+    gather(edit chances, at, @rows[at].inward, @rows[at].leaving)
+  }
+
+  chances.map(visits => visits / @weeks)
 }
 
 fn pass_on(edit amounts: [F64], at: Size, links: [Link], leaving: F64) {

@@ -1,6 +1,7 @@
 // What a seller can expect in the long run and in her first year, if she starts with an empty
 // cooler and follows a policy.
 
+import ./drift { Drift }
 import ./leap { least_chance }
 import ./model { Model }
 import ./problem { Action, Forecast }
@@ -17,7 +18,11 @@ const weeks_per_year = 52
 // As in the solver, each round takes half a step, so that a cycle doesn't swing forever.
 const rounds_per_year = weeks_per_year * 2
 
-// The most outcomes that averaging may weigh, which takes a minute or two.
+// Most averages settle before this round, and so are never worth skipping.
+const first_skip = 512
+
+// The most outcomes that the rounds may weigh, which takes a minute or two. Trying to skip them can
+// add half as much again.
 const max_work = 60_000_000_000
 
 pub data Outlook {
@@ -81,13 +86,32 @@ fn shares_of_weeks(model: Model, actions: [Action], work: Size) -> (List<F64>, I
   work_per_round = model.outcome_count_of(taken)
   years = min(work / work_per_round / (2 * rounds_per_year), max_years)
   rounds = years * rounds_per_year
+  var next_skip = first_skip, skipped_to = 0
   spec var weighed = 0
   for round in 0..2 * rounds {
-    invariant weighed == round * work_per_round
+    invariant weighed <= round * work_per_round
 
+    // Whatever still changes after this many rounds is slow, next to a leap of a sixteenth of them.
+    // The span's last round is always taken, to see whether the shares have settled.
+    if round == next_skip and round + 1 < 2 * rounds {
+      span = min(round / 2, 2 * rounds - round)
+      next_skip += span
+      so_far = reached.map(stock => shares[stock])
+      allowed = span * work_per_round / 2
+      if Drift.of(model, actions, reached, so_far, F64(round) / 16.0, allowed) is some(drift) {
+        skipped = span - 1
+        skipped_to = round + skipped
+        for at, share in drift.sum(skipped - 1, skipped) { shares[reached[at]] = share }
+        for at, sum in drift.sum(rounds - round, skipped) {
+          averages[reached[at]] += sum / F64(rounds)
+        }
+      }
+    }
+
+    if round < skipped_to { continue }
     for at, stock in reached {
       invariant weighed
-        == round * work_per_round + taken[..at].sum(action => model.level_count(action.pricing))
+        <= round * work_per_round + taken[..at].sum(action => model.level_count(action.pricing))
 
       spec weighed += model.level_count(actions[stock].pricing)
       model.each_outcome(stock, actions[stock], (next, chance) => {

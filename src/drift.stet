@@ -1,0 +1,62 @@
+// Skips rounds of averaging, once the stocks' shares of the weeks are only drifting.
+//
+// The shares are split into parts. The first is what a leap leaves of them, the second is what a
+// leap leaves of the rest, and so on. If they're drifting slowly, a few dozen parts hold them all.
+// A round moves each part only by a multiple of the later ones, so it can be taken on just the
+// parts' weights. That gives the same shares as taking it stock by stock.
+
+import ./leap { Leap }
+import ./model { Model }
+import ./problem { Action }
+
+const max_parts = 60
+
+// The parts may leave out this much of the shares in all, which is little more than rounding.
+const max_rest = 1e-13
+
+pub type Drift { parts: List<List<F64>>, rounds_per_leap: F64 }
+
+// `shares` has one for each of the stocks. Returns none if they change too quickly for leaps of
+// this many rounds, or if it would take much more than this work.
+pub fn Drift.of(
+  model: Model,
+  actions: [Action],
+  stocks: [Size],
+  take shares: List<F64>,
+  rounds_per_leap: F64,
+  max_work: Int,
+) -> Drift? {
+  proved require model.allows_all(actions) and every stock in stocks { stock < actions.size }
+
+  // A round is half a week. Taking the leaps is about as much work as making one.
+  leap = try Leap.of(model, actions, stocks, rounds_per_leap / 2.0, max_work / 2)
+  var parts = List<List<F64>>(), rest = shares
+  for _ in 0..max_parts {
+    part = leap.endings(rest)
+    for at, share in part { rest[at] -= share }
+    parts.push(part)
+    if rest.sum(share => share.abs()) <= max_rest { return Drift { parts, rounds_per_leap } }
+  }
+
+  none
+}
+
+// Adds up each stock's share after each of these rounds, of which the next is number 0.
+pub fn Drift.sum(self, first: Int, end: Int) -> List<F64> {
+  var weights = List.filled(@parts.size, 1.0), totals = List.filled(@parts.size, 0.0)
+  for round in 0..end {
+    var earlier = 0.0
+    for at, edit weight in weights {
+      (weight, earlier) = (weight - earlier / @rounds_per_leap, earlier + weight)
+      if round >= first { totals[at] += weight }
+    }
+  }
+
+  var sums = List.filled(@parts[0].size, 0.0)
+  for at, part in @parts {
+    for stock, share in part { sums[stock] += totals[at] * share }
+  }
+
+  // Rounding can leave a share of nothing a hair below 0, which would print with a minus sign.
+  sums.map(sum => max(sum, 0.0))
+}
