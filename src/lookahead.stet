@@ -83,8 +83,11 @@ fn settle_by_leaps(
   passes = ahead.rounds / 4
   work_per_round = plan.map(actions => model.outcome_count_of(actions)) else model.outcome_count()
   var work_left = 2 * ahead.rounds * work_per_round
+
+  // It takes about a dozen steps to get anywhere, so a dearer one isn't worth finishing.
+  work_per_step = work_left / 12
   for _ in 0..max_leaps {
-    if not ahead.leap(model, plan, edit work_left) { break }
+    if not ahead.leap(model, plan, work_per_step, edit work_left) { break }
     if is_settled(ahead) or (can_get_stuck(model) and is_each_settled(ahead, passes)) {
       return ahead
     }
@@ -96,7 +99,13 @@ fn settle_by_leaps(
 // Values each stock at what it earns in a leap, plus the old value of the stock where that ends.
 // With no plan, it finds the best for this by policy iteration. Returns false if the work ran out,
 // or the values grew so large that their rounding could pass for a settled profit.
-fn Lookahead.leap(edit self, model: Model, plan: [Action]?, edit work_left: Int) -> Bool {
+fn Lookahead.leap(
+  edit self,
+  model: Model,
+  plan: [Action]?,
+  work_per_step: Int,
+  edit work_left: Int,
+) -> Bool {
   proved require if plan is some(actions) { model.allows_all(actions) }
 
   (weeks, tolerance) = (3.0 * @weeks, tolerance_for(model))
@@ -105,9 +114,8 @@ fn Lookahead.leap(edit self, model: Model, plan: [Action]?, edit work_left: Int)
   @weeks += weeks
   for _ in 0..max_steps {
     chosen: List<Action> = if plan is none { choose_all(model, @values, 0.0) } else { [] }
-
-    // It takes several of these to get anywhere, so one that's dear isn't worth finishing.
-    leap = Leap.of(model, plan else chosen, stocks, weeks, work_left / 4) else return false
+    leap = Leap.of(model, plan else chosen, stocks, weeks, min(work_per_step, work_left))
+      else return false
     work_left -= leap.work + if plan is none { 2 * model.outcome_count() } else { 0 }
 
     added = leap.totals(@errors(landing, weeks))

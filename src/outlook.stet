@@ -78,7 +78,8 @@ fn shares_of_weeks(model: Model, actions: [Action], work: Size) -> (List<F64>, I
   require work >= 2 * rounds_per_year * model.outcome_count()  // Enough for one year.
   proved require model.allows_all(actions)
 
-  reached = model.reached(actions, [0])
+  // In this order, a round reads the model's tables straight through.
+  reached = model.reached(actions, [0]).sorted()
   var shares = List.filled(model.stocks.size, 0.0), week_later = copy shares, averages = copy shares
   shares[0] = 1.0
 
@@ -114,9 +115,13 @@ fn shares_of_weeks(model: Model, actions: [Action], work: Size) -> (List<F64>, I
         <= round * work_per_round + taken[..at].sum(action => model.level_count(action.pricing))
 
       spec weighed += model.level_count(actions[stock].pricing)
-      model.each_outcome(stock, actions[stock], (next, chance) => {
-        week_later[next] += shares[stock] * chance
-      })
+      share = shares[stock]
+      if share == 0.0 { continue }
+      model.each_outcome(
+        stock,
+        actions[stock],
+        (next, chance) => week_later[next] += share * chance,
+      )
     }
 
     // She never waits for more work than the limit. This step is the rule, so don't prune it.
