@@ -10,7 +10,7 @@ import ./ties { break_ties }
 // takes several minutes.
 pub const max_work = 200_000_000_000
 
-// A review may take four times the rounds that the profit did, or this much work if that's more.
+// A review may always take this much work.
 const review_work = 1_000_000_000
 
 // Nearly every problem needs only a few, and the long-run profit is the best after any number.
@@ -81,8 +81,11 @@ fn with_ties_broken(model: Model, take actions: List<Action>, best: Lookahead) -
   if earned is none { actions } else { changed }
 }
 
+// It gets four times the rounds that the profit took, and twice the work, so that it can afford the
+// same leaps.
 fn review_rounds(model: Model, actions: [Action], best: Lookahead) -> Int {
-  max(4 * best.rounds, review_work / model.outcome_count_of(actions))
+  work = max(review_work, 2 * best.rounds * model.outcome_count())
+  max(4 * best.rounds, work / model.outcome_count_of(actions))
 }
 
 // With round demand levels, a few spare wedges can be carried forever. Selling them next week is
