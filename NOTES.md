@@ -72,19 +72,18 @@ These hold with any lead time and any standing order.
 - Where changing a line earns just the same, the smaller order wins, and then the full price. Taken
   once, the change may lose a hundredth of the tolerance. If the line would come up again, it may
   lose the tolerance in 16,000 years. README.md says which ties can be missed.
-- A gain isn't put off forever just because next week would do as well.
-  A line is changed if doing something else once would earn
-  clearly more, which is twice the tolerance for each week that it takes to tell.
-  The lines are checked up to 20 times. Each check gets about a second, or four times the solver's
-  rounds if that's more. If it can't tell by then, the lines stand, and rule 6 still holds. So a
-  line may miss a one-time gain, and the card doesn't say so.
+- A gain isn't put off forever just because next week would do as well. A line is changed if doing
+  something else once would earn clearly more, which is the tolerance for each round that it takes
+  to tell. The lines are checked up to 20 times. Each check gets about a second, four times the
+  solver's rounds or twice its work, whichever is most. If it can't tell by then, the lines stand,
+  and rule 6 still holds. So a line may miss a one-time gain, and the card doesn't say so.
 - The solver gives up after weighing 200 billion outcomes, and prints no card, since the one that it
   has might not be the best. A round weighs one outcome for each state and each level of demand at
   either price. With a standing order, that still counts every state, but not the checks for stuck
   rhythms, which can add about as much work again.
-- Where the profit is slow to settle, the solver tries policy iteration on the side. A try that fails
-  doesn't count toward the limit, so it can't cost her a card, though all of them together can take
-  four times the work of the rounds. If one succeeds, each of its steps counts as a round.
+- Where the profit is slow to settle, the solver tries policy iteration on the side. A try that
+  fails doesn't count toward the limit, so it can't cost her a card, though together they can take
+  several times the work of the rounds. If one succeeds, each of its steps counts as a round.
 - If the card's long-run averages haven't settled after 2,000 years of weeks, they're taken over the
   last 1,000, and the card says so. If that would weigh over 60 billion outcomes, both spans are
   shorter. A plan that repeats only after hundreds of weeks is treated the same way, and its profit

@@ -2,7 +2,8 @@
 
 Works out how many wheels of a soft cheese to order each week, and when to mark it down, for the
 highest long-run profit. It lists every stock that the cooler can hold, runs value iteration until
-the profit settles, and prints a card to keep by the cooler.
+the profit settles, with policy iteration to help where that's slow, and prints a card to keep by
+the cooler.
 
     stet build
     tmp/main --wheel-cost 28 --wedges-per-wheel 8 --shelf-life 3 --cooler 3 \
@@ -95,8 +96,21 @@ down, where before she sold at 7.00:
 ```
 
 **The card still never overfills the cooler.** Where the standing wheels won't all fit, Order is
-just those that will, which may be none, and she has to tell the dairy. The plan assumes that she
-doesn't pay for the rest, or get them later. In the example, that happens in under 1% of weeks.
+just those that will, which may be none, and she has to tell the dairy. She doesn't pay for the rest,
+or get them later, and the card doesn't keep room for later standing orders. So its last instruction
+ends "or all that fit", and two more lines follow the averages. With `--standing-order 2`, the
+example earns 23.99 a week in the long run, and says:
+
+```
+Order is less than your standing order in 78.2% of weeks.
+In the first year, expect a profit of 23.29 a week.
+```
+
+The percentage is a long-run average like the others, and is printed even when it's 0.0%. The first
+year is the first 52 weeks from an empty cooler with nothing on order. Its profit is the expected
+sales, less the wheels ordered in those weeks, divided by 52. What's left counts for nothing. The
+plan is still the best in the long run, which can take many years to pay. So a first year far below
+Profit is a warning.
 
 ## Looking up this week's line
 To print just one stock's line, give `--stock` the wedges left, one week old first, and `--coming`
@@ -116,11 +130,33 @@ cooler, this week or when a delivery comes. A lookup still solves the whole prob
 It exits with 1 if the problem is too large, 2 for a mistake in the options, 3 if the card couldn't
 be written, and 4 if the profit wouldn't settle. A problem can have 250,000 states, and with that
 many, 1,000 levels of demand between its two prices. Each week of lead time multiplies the states.
-With a few levels, the largest problem usually takes a few seconds. It can take minutes with
-hundreds, or if two plans earn almost the same, or if demand varies by only a sliver of a wheel. So
-can a standing order that keeps the cooler full, the more so if a wheel costs far more than it
-brings in. The solver gives up after roughly 5 to 15 minutes. NOTES.md has what it assumes about the
-stall.
+NOTES.md has what it assumes about the stall.
+
+**What can be slow.** With a few levels, the largest problem usually takes a few seconds, even if
+two plans earn almost the same, and a card takes hardly longer than its lookup. These can take from
+ten seconds to minutes:
+- Hundreds of levels of demand, near the limit on states.
+- A plan that wanders among many thousands of stocks and is slow to settle too. The shortcuts then
+  cost too much, and it goes week by week. That mostly takes wheels of hundreds of wedges, or a
+  standing order that keeps a large cooler full, the more so if a wheel costs far more than it
+  brings in.
+- The averages of such a plan, or of a large one that keeps to a long cycle. A card can then take up
+  to a few minutes more than its lookup.
+
+**What can give up.** The solver exits with 4 when it reaches its limit on work, which takes from
+two minutes to tens of minutes. That can happen to a slow problem of the kinds above. It can also
+happen if a better rhythm of deliveries can only be reached by a freak that takes hundreds of
+millions of weeks, since rounding then hides which plan is best.
+
+**What can miss a tie.** Where changing a line earns just the same, the smaller order wins, and then
+the full price. A line can still keep the larger order or the markdown, with no loss of profit and
+no note on the card, if:
+- the two only come out even after a thousand years or more, or the amounts are so far apart that
+  rounding hides the tie, as with a wheel that costs millions of times a wedge's price.
+- the plan is too large to value finely or to follow both ways in the work allowed, which is usually
+  a few seconds, or ties are still turning up after 20 passes.
+- the card with its ties broken can't be shown to keep the long-run profit. Then all of that last
+  step's changes are dropped.
 
 ## What's proved, and what's tested
 That the card earns the most, and that its figures are right, are only tested. These rules are
@@ -148,8 +184,9 @@ proved, for every problem, with any lead time and any standing order:
 - **Lookups.** The check on a lookup's stock passes just those that the card covers. A lookup's line
   says the same as that stock's line with `--every-stock`.
 - **Ending.** Listing the stocks, solving, averaging and making the card all end, though they may be
-  slow. Solving and averaging each have a limit on their work. Not every problem settles within the
-  solver's, and then it gives up.
+  slow. The rounds of solving and of averaging each have a limit on their work. The work of trying
+  shortcuts comes on top, and its limit isn't proved. Not every problem settles within the solver's
+  limit, and then it gives up.
 
 The proofs start from the problem as it was read, and stop at what each line says. Reading the
 options and a lookup's lists, and printing the headings, instructions and layout, are only tested.
@@ -166,13 +203,17 @@ floating-point arithmetic:
   followed the card afterward. With rare weeks, "clearly" can mean a wedge's price or more, and a
   large problem may cut short the check that sees to this (NOTES.md). The smaller stocks of a
   200-wheel cooler are tested too.
+- No line could have a smaller order or the full price and earn just the same, on the cards whose
+  weekly profits stop changing within 5,000 weeks. Breaking ties earns no less from any stock.
 - A line's price is right, and its Waste and Sellout run from the lowest of its stocks' figures to
   the highest, and no further.
 - The long-run profit, waste and sellouts are what following the card gives in the end. With a
   standing order that keeps the cooler full, that can take many years, and she may earn far less
-  until then. REVIEWS.md has an example.
+  until then.
+- How often she falls short of a standing order, and her first year's profit, are what following the
+  card gives.
 
 Scripts in test/ run the built program, up to the limit on states with and without a lead time or a
-standing order, and on a plan that repeats only every 1,000 weeks. Those in slow/ reach the limits
-on levels of demand and on averaging, and solve a standing order that takes millions of rounds. Run
-them by hand, as in `PROGRAM=tmp/main slow/levels.sh`.
+standing order, and on a plan that repeats only every 1,000 weeks. They also time busy stalls, and
+cards against their lookups. Those in slow/ reach the limits on levels of demand and on averaging.
+Run them by hand, as in `PROGRAM=tmp/main slow/levels.sh`.

@@ -97,7 +97,7 @@ fn review(model: Model, edit actions: [Action], best: Lookahead) -> Bool {
   claim model.allows_all(actions)
 
   // The actions were chosen with one tolerance for settling and one for ties. A replacement only
-  // raises its stock's gain, so the long-run profit stays above `low`, and within those two.
+  // raises its stock's gain, so the long-run profit stays within those two.
   allowance = 2.0 * tolerance_for(model)
   earned = settle(
     model,
