@@ -9,6 +9,13 @@ const stall: Text = "--wheel-cost 28.00 --wedges-per-wheel 8 --shelf-life 3 --co
   + " --price 7.00 --demand 2:10,5:30,8:30,11:20,15:10"
   + " --markdown-price 5.00 --markdown-demand 7:20,11:30,15:30,20:20"
 
+const six_wedges: Text = "--wheel-cost 22.50 --wedges-per-wheel 6 --shelf-life 3 --cooler 3"
+  + " --price 6.50 --demand 1:10,4:35,7:40,10:15"
+  + " --markdown-price 4.25 --markdown-demand 6:30,10:45,14:25"
+
+const three_wedges: Text = "--wheel-cost 9.00 --wedges-per-wheel 3 --shelf-life 2 --cooler 2"
+  + " --price 6.00 --demand 1:30,2:45,4:25 --markdown-price 4.00 --markdown-demand 3:40,6:60"
+
 fn with_tool(scene: fn()) { scenarios.run(main, autostart: false, scene) }
 
 // The tiny problem has 9 states and 3 levels of demand, and settles in round 24.
@@ -16,6 +23,12 @@ fn hurried_main() -> u8 { run(9 * 3 * 23) }
 
 fn usage_error(message: Str) -> CommandResult {
   CommandResult { exit_code: 2, stderr: "cheese-card: {message} (see --help)\n" }
+}
+
+fn expect_card(command: Str, expected: Str) {
+  with_tool(() => {
+    expect run_command(command) == CommandResult { stdout: expected }
+  })
 }
 
 fn expect_line(options: Str, header: Str, line: Str) {
@@ -58,9 +71,7 @@ test "a whole card, with a line for every stock" with scenarios {
     The card covers 5 stocks. Profit settled after 24 rounds.
 
     """
-  with_tool(() => {
-    expect run_command("{tiny} --every-stock") == CommandResult { stdout: expected }
-  })
+  expect_card("{tiny} --every-stock", expected)
 }
 
 test "stocks with the same action share a line" with scenarios {
@@ -73,6 +84,79 @@ test "stocks with the same action share a line" with scenarios {
   with_tool(() => {
     expect run_command(tiny).stdout.contains("\n\n{expected}\n\n")
   })
+}
+
+test "a whole card, with ranges and two ages of wedges" with scenarios {
+  expected = """
+    Cheese card: room for 3 wheels of 6 wedges, at 22.50 a wheel
+
+    Each week, throw out what you've had for 3 weeks, and find the wedges
+    that are left below. Order that many wheels, and sell the oldest first.
+
+    1 wk old  2 wk old  Order          Price    Waste    Sellout
+           0       0-1      2           6.50      0.0       0.0%
+           0       2-9      1           6.50  0.1-3.3  0.0-15.0%
+           0        10      0           6.50      4.2       0.0%
+           0     11-12      1  markdown 4.25  1.9-2.7       0.0%
+           0     13-18      0  markdown 4.25  3.5-8.2  0.0-25.0%
+           1         0      2           6.50      0.0       0.0%
+         2-6         0      1           6.50      0.0  0.0-15.0%
+           6         1      1           6.50      0.0       0.0%
+           6       2-9      0           6.50  0.1-3.3  0.0-15.0%
+           6     10-12      0  markdown 4.25  1.2-2.7       0.0%
+           7         0      1           6.50      0.0       0.0%
+        8-12         0      0           6.50      0.0  0.0-15.0%
+          12       1-5      0           6.50  0.0-0.8       0.0%
+          12         6      0  markdown 4.25      0.0       0.0%
+       13-17         0      0           6.50      0.0       0.0%
+          18         0      0  markdown 4.25      0.0       0.0%
+
+    Waste is the wedges you can expect to throw out at the end of that week.
+    Sellout is the chance that somebody wants a wedge and you have none.
+
+    In the long run, starting with an empty cooler:
+      Profit     15.30  a week
+      Ordered     0.98  wheels a week
+      Sold        5.73  wedges a week
+      Waste       0.12  wedges a week
+      Sellouts    4.6%  of weeks
+      Markdowns   0.1%  of weeks
+
+    The card covers 55 stocks. Profit settled after 25 rounds.
+
+    """
+  expect_card(six_wedges, expected)
+}
+
+test "a whole card, for a cheese that doesn't pay" with scenarios {
+  command = "--wheel-cost 26.00 --wedges-per-wheel 4 --shelf-life 2 --cooler 2"
+    + " --price 7.00 --demand 0:30,1:50,3:20 --markdown-price 4.00 --markdown-demand 2:50,5:50"
+  expected = """
+    Cheese card: room for 2 wheels of 4 wedges, at 26.00 a wheel
+
+    Each week, throw out what you've had for 2 weeks, and find the wedges
+    that are left below. Order that many wheels, and sell the oldest first.
+
+    1 wk old  Order          Price    Waste     Sellout
+         0-1      0           7.00  0.0-0.3  20.0-70.0%
+         2-8      0  markdown 4.00  0.0-4.5   0.0-50.0%
+
+    Waste is the wedges you can expect to throw out at the end of that week.
+    Sellout is the chance that somebody wants a wedge and you have none.
+
+    In the long run, starting with an empty cooler:
+      Profit      0.00  a week
+      Ordered     0.00  wheels a week
+      Sold        0.00  wedges a week
+      Waste       0.00  wedges a week
+      Sellouts   70.0%  of weeks
+      Markdowns   0.0%  of weeks
+
+    At these prices and odds, it doesn't pay to start stocking this cheese.
+    The card covers 9 stocks. Profit settled after 16 rounds.
+
+    """
+  expect_card(command, expected)
 }
 
 test "the card says so if the cheese doesn't pay" with scenarios {
@@ -136,10 +220,47 @@ test "a whole card, with a lead time" with scenarios {
     The card covers 9 stocks. Profit settled after 16 rounds.
 
     """
-  with_tool(() => {
-    expect run_command("{tiny} --demand 2:100 --markdown-price 1 --lead-time 1")
-      == CommandResult { stdout: expected }
-  })
+  expect_card("{tiny} --demand 2:100 --markdown-price 1 --lead-time 1", expected)
+}
+
+test "a whole card, with a lead time and a line for every stock" with scenarios {
+  expected = """
+    Cheese card: room for 2 wheels of 3 wedges, at 9.00 a wheel
+
+    Each week, throw out what you've had for 2 weeks, and find the wheels that
+    are due and the wedges that are left below. This week's delivery counts
+    under Due now, and not among the wedges left. Order that many wheels, to
+    arrive 1 week later, and sell the oldest first.
+
+    Due now  1 wk old  Order          Price  Waste  Sellout
+          0         0      1           6.00    0.0   100.0%
+          0         1      1           6.00    0.0    70.0%
+          0         2      1           6.00    0.3    25.0%
+          0         3      1  markdown 4.00    0.0    60.0%
+          0         4      1  markdown 4.00    0.4    60.0%
+          0         5      1  markdown 4.00    0.8    60.0%
+          0         6      1  markdown 4.00    1.2     0.0%
+          1         0      1           6.00    0.0    25.0%
+          1         1      1           6.00    0.0     0.0%
+          1         2      1           6.00    0.3     0.0%
+          1         3      1  markdown 4.00    0.0     0.0%
+          2         0      0           6.00    0.0     0.0%
+
+    Waste is the wedges you can expect to throw out at the end of that week.
+    Sellout is the chance that somebody wants a wedge and you have none.
+
+    In the long run, starting with an empty cooler and nothing on order:
+      Profit      5.63  a week
+      Ordered     1.00  wheels a week
+      Sold        2.95  wedges a week
+      Waste       0.05  wedges a week
+      Sellouts    7.9%  of weeks
+      Markdowns  31.7%  of weeks
+
+    The card covers 12 stocks. Profit settled after 20 rounds.
+
+    """
+  expect_card("{three_wedges} --lead-time 1 --every-stock", expected)
 }
 
 test "a lead time of 0 is the same as none" with scenarios {
@@ -196,10 +317,7 @@ test "a whole card, with a standing order" with scenarios {
       Markdowns   0.0%  of weeks
     """
   expected = one_stock_card(4, "1 wheel", rows, averages, shortfall: "0.0%", first_year: "17.50")
-  with_tool(() => {
-    expect run_command("{stall} --shelf-life 1 --cooler 4 --standing-order 1")
-      == CommandResult { stdout: expected }
-  })
+  expect_card("{stall} --shelf-life 1 --cooler 4 --standing-order 1", expected)
 }
 
 test "a whole card, with a standing order that makes a loss" with scenarios {
@@ -216,10 +334,7 @@ test "a whole card, with a standing order that makes a loss" with scenarios {
       Markdowns  100.0%  of weeks
     """
   expected = one_stock_card(4, "3 wheels", rows, averages, shortfall: "0.0%", first_year: "-18.00")
-  with_tool(() => {
-    expect run_command("{stall} --shelf-life 1 --cooler 4 --standing-order 3")
-      == CommandResult { stdout: expected }
-  })
+  expect_card("{stall} --shelf-life 1 --cooler 4 --standing-order 3", expected)
 }
 
 test "a whole card, with a standing order that never fits" with scenarios {
@@ -236,10 +351,53 @@ test "a whole card, with a standing order that never fits" with scenarios {
       Markdowns  100.0%  of weeks
     """
   expected = one_stock_card(2, "3 wheels", rows, averages, shortfall: "100.0%", first_year: "6.00")
-  with_tool(() => {
-    expect run_command("{stall} --shelf-life 1 --cooler 2 --standing-order 3")
-      == CommandResult { stdout: expected }
-  })
+  expect_card("{stall} --shelf-life 1 --cooler 2 --standing-order 3", expected)
+}
+
+test "a whole card, with a standing order whose averages drift" with scenarios {
+  command = "--wheel-cost 90.40 --wedges-per-wheel 5 --shelf-life 3 --cooler 2"
+    + " --price 16.64 --demand 0:0.17,1:1.64,2:91.3,3:6.89"
+    + " --markdown-price 12.79 --markdown-demand 6:0.02,10:4.86,11:95.12"
+    + " --lead-time 1 --standing-order 2"
+  expected = """
+    Cheese card: room for 2 wheels of 5 wedges, at 90.40 a wheel
+
+    Each week, throw out what you've had for 3 weeks, and find the wheels that
+    are due and the wedges that are left below. This week's delivery counts
+    under Due now, and not among the wedges left. Order that many wheels, to
+    arrive 1 week later, and sell the oldest first.
+    Order includes your standing order of 2 wheels a week, or all that fit.
+
+    Due now  1 wk old  2 wk old  Order           Price    Waste      Sellout
+          0         0       0-2      2           16.64      0.0    6.9-99.8%
+          0         0      3-10      2  markdown 12.79      0.0  95.1-100.0%
+          0       1-4         0      1           16.64      0.0    0.0-98.2%
+          0         5       0-5      1  markdown 12.79      0.0  95.1-100.0%
+          0      6-10         0      0           16.64      0.0         0.0%
+          1         0       0-3      1           16.64  0.0-1.0         0.0%
+          1         0       4-5      1  markdown 12.79      0.0  95.1-100.0%
+          1       1-5         0      0           16.64      0.0         0.0%
+          2         0         0      0  markdown 12.79      0.0        95.1%
+
+    Waste is the wedges you can expect to throw out at the end of that week.
+    Sellout is the chance that somebody wants a wedge and you have none.
+
+    In the long run, starting with an empty cooler and nothing on order:
+      Profit     -12.38  a week
+      Ordered      0.67  wheels a week
+      Sold         3.34  wedges a week
+      Waste        0.00  wedges a week
+      Sellouts    33.2%  of weeks
+      Markdowns   33.2%  of weeks
+
+    Order is less than your standing order in 99.9% of weeks.
+    In the first year, expect a profit of -26.42 a week.
+
+    These averages still drift slowly, so they're taken over 1,000 years.
+    The card covers 38 stocks. Profit settled after 139 rounds.
+
+    """
+  expect_card(command, expected)
 }
 
 test "a standing order of 0 is the same as none" with scenarios {
@@ -429,6 +587,16 @@ test "a lookup prints the header and one line, no wider than they need" with sce
   })
 }
 
+test "a lookup has a column for each week of the longest lead time" with scenarios {
+  with_tool(() => {
+    expect_line(
+      "{three_wedges} --lead-time 4 --coming 1,0,1,0 --stock 3",
+      "Due now  Due in 1 wk  Due in 2 wk  Due in 3 wk  1 wk old  Order  Price  Waste  Sellout",
+      "      1            0            1            0         3      1   6.00    1.1     0.0%",
+    )
+  })
+}
+
 test "looking up each stock gives the cells that --every-stock gives it" with scenarios {
   (lead_time, shelf_life) = each((0, 3), (1, 3), (2, 2), (3, 1), (4, 2))
   command = "{tiny} --lead-time {lead_time} --shelf-life {shelf_life}"
@@ -499,6 +667,14 @@ test "too many states are refused, with no card" with scenarios {
   })
 }
 
+test "a refusal counts the states of a long shelf life" with scenarios {
+  with_tool(() => {
+    refused = run_command("{six_wedges} --wedges-per-wheel 20 --shelf-life 8 --cooler 8")
+    expect refused.exit_code == 1 and refused.stdout == ""
+    expect refused.stderr.contains("257,229")
+  })
+}
+
 test "a lead time can make too many states, or too many for the levels of demand" with scenarios {
   odds = List.filled_by(1000, wedges => "{wedges}:0.1").join(",")
   with_tool(() => {
@@ -563,6 +739,21 @@ test "a mistake in the options is named" with scenarios {
       == usage_error("--markdown-price has to be below --price")
     expect run_command("{tiny} --demand 1:50,2:40")
       == usage_error("--demand must list WEDGES:PERCENT, adding up to 100, as in 4:25,8:50,12:25")
+  })
+}
+
+test "a markdown price that equals the full price to the cent is refused" with scenarios {
+  with_tool(() => {
+    expect run_command("{six_wedges} --markdown-price 6.50")
+      == usage_error("--markdown-price has to be below --price")
+  })
+}
+
+test "markdown odds that add up to 99.99 are refused" with scenarios {
+  with_tool(() => {
+    expect run_command("{six_wedges} --markdown-demand 6:33.33,10:33.33,14:33.33") == usage_error(
+      "--markdown-demand must list WEDGES:PERCENT, adding up to 100, as in 4:25,8:50,12:25"
+    )
   })
 }
 
