@@ -12,7 +12,11 @@ import ./samples {
 import ./solver
 import ./stock { Stock }
 
-fn card_for(problem: Problem, is_merged: Bool) -> Text {
+type FewSeeds = u32 where it < 30
+
+// ---- Reading a card ----
+
+fn card_for(problem: Problem, is_merged: Bool = true) -> Text {
   model = Model.new(problem) catch _ { panic("a test's problem is small") }
   policy = solver.solve(model)
   shown = if is_merged {
@@ -36,6 +40,14 @@ fn read_range(cell: Str) -> Range {
   Range { low: number(low), high: number(high else low) }
 }
 
+// Whether the range runs from the lowest of the figures to the highest, to one decimal place.
+fn Range.just_spans(self, figures: [F64]) -> Bool {
+  rounding = 0.0501
+  figures.all(figure => @low - rounding <= figure <= @high + rounding)
+    and figures.any(figure => is_near(figure, @low, within: rounding))
+    and figures.any(figure => is_near(figure, @high, within: rounding))
+}
+
 data Row { counts: List<Range>, action: Action, price: Text, waste: Range, sellout: Range }
 
 fn read_rows(card: Str) -> List<Row> {
@@ -54,6 +66,10 @@ fn read_rows(card: Str) -> List<Row> {
       sellout: read_range(cells[cells.size - 1]),
     }
   })
+}
+
+fn rows_for(problem: Problem, is_merged: Bool = true) -> List<Row> {
+  read_rows(card_for(problem, is_merged))
 }
 
 fn Row.matches(self, stock: Stock) -> Bool {
@@ -81,17 +97,94 @@ fn figure_after(card: Str, words: Str) -> F64? {
   number(try rest.words().first())
 }
 
-// Whether the range runs from the lowest of the figures to the highest, to one decimal place.
-fn Range.just_spans(self, figures: [F64]) -> Bool {
-  rounding = 0.0501
-  figures.all(figure => @low - rounding <= figure <= @high + rounding)
-    and figures.any(figure => is_near(figure, @low, within: rounding))
-    and figures.any(figure => is_near(figure, @high, within: rounding))
+// ---- Trying it in the plain model ----
+
+// A printed card, and a stall to try it in that has every stock.
+data Trial { rows: List<Row>, stall: Stall, allowance: F64 }
+
+fn Trial.new(problem: Problem, is_merged: Bool = true) -> Trial {
+  Trial.of(rows_for(problem, is_merged), problem)
 }
 
+fn Trial.of(take rows: List<Row>, problem: Problem) -> Trial {
+  Trial { rows, stall: Stall.new(problem, has_surprises: true), allowance: allowance(problem) }
+}
+
+// NOTES.md allows two ten-thousandths of the full price a week. However high that price is, what
+// she loses has to be as small a part of what a full cooler would take in. If that's nothing,
+// there's still the rounding in what a standing order costs.
+fn allowance(problem: Problem) -> F64 {
+  wedges = problem.cooler.wheels * problem.cooler.wedges_per_wheel
+  takings = max(cents_taken(problem.full, wedges), cents_taken(problem.reduced, wedges))
+  wheels = min(problem.standing_order, problem.cooler.wheels) * problem.cooler.shelf_life
+  rounding = 2e-14 * F64(wheels) * F64(problem.wheel_cost.units)
+  max(2e-4 * min(F64(problem.full.price.units), takings), rounding) / 100.0
+}
+
+fn cents_taken(terms: Offer, wedges: Int) -> F64 {
+  sold = terms.demand.levels.sum(level => level.percent.units * min(level.wedges, wedges))
+  F64(sold) / 1e4 * F64(terms.price.units)
+}
+
+// With a standing order, the best profit can depend on the stock that she starts with.
+fn Trial.leveled(self) -> Trial {
+  stall =
+    @stall.leveled(stock => look_up(@rows, stock), @allowance) else panic("a choice leads higher")
+  Trial { ..self, stall }
+}
+
+fn Trial.expect_best_profit(self) {
+  expect @stall.is_best(stock => look_up(@rows, stock), @allowance)
+}
+
+fn Trial.expect_no_poor_line(self) {
+  expect @stall.improvement(stock => look_up(@rows, stock), @allowance) == none
+}
+
+fn Trial.expect_unbeaten(self) {
+  @expect_best_profit()
+  @expect_no_poor_line()
+}
+
+fn Trial.expect_no_missed_tie(self) {
+  expect @stall.missed_tie(stock => look_up(@rows, stock), @allowance / 10_000.0) == none
+}
+
+// ---- The instructions and headings ----
+
+// The other tests take the columns in order, but she goes by these words.
+test "the card says when to throw cheese out, and which age each column counts" (seed: u32) {
+  problem = varied(seed)
+  cooler = problem.cooler
+  printed = card_for(problem).lines()
+  expect printed[0].contains("room for {cooler.wheels} wheel")
+  expect printed[0].contains("of {cooler.wedges_per_wheel} wedge")
+  expect printed[2].contains("throw out what you've had for {cooler.shelf_life} week")
+
+  var header = ""
+  for age in 1..cooler.shelf_life { header.add("{age} wk old ") }
+  expect printed[5].words().list().join(" ") == header + "Order Price Waste Sellout"
+}
+
+test "the card says when an order arrives, and which week each column of wheels counts" (
+  seed: u32,
+) {
+  problem = ordered_ahead(seed)
+  cooler = problem.cooler
+  paragraphs = card_for(problem).split_text("\n\n").list()
+  expect paragraphs[1].contains("throw out what you've had for {cooler.shelf_life} week")
+  expect paragraphs[1].contains("arrive {cooler.lead_time} week")
+
+  var header =
+    ["Due now ", "Due in 1 wk ", "Due in 2 wk ", "Due in 3 wk "][..cooler.lead_time].join("")
+  for age in 1..cooler.shelf_life { header.add("{age} wk old ") }
+  expect paragraphs[2].lines()[0].words().list().join(" ") == header + "Order Price Waste Sellout"
+}
+
+// ---- Each stock has exactly one line ----
+
 fn expect_exact_lines(problem: Problem, is_merged: Bool) {
-  rows = read_rows(card_for(problem, is_merged))
-  stall = Stall.new(problem, has_surprises: true)
+  Trial { rows, stall, .. } = Trial(problem, is_merged)
   stocks = stall.stocks()
   for stock in stocks { expect rows.count(row => row.matches(stock)) == 1 }
 
@@ -127,59 +220,22 @@ test "each stock has one line, with an order that fits, and ranges no wider than
   expect_exact_lines(small.problem(), is_merged)
 }
 
-test "the lines are as exact with cents and uneven odds" (seed: u32, is_merged: Bool) {
+test "with cents and uneven odds, each stock has one exact line" (seed: u32, is_merged: Bool) {
   expect_exact_lines(varied(seed), is_merged)
 }
 
-test "the lines are as exact with a lead time" (seed: u32, is_merged: Bool) {
+test "with a lead time, each stock has one exact line" (seed: u32, is_merged: Bool) {
   expect_exact_lines(ordered_ahead(seed), is_merged)
 }
 
-// The other tests take the columns in order, but she goes by these words.
-test "the card says when to throw cheese out, and which age each column counts" (seed: u32) {
-  problem = varied(seed)
-  cooler = problem.cooler
-  printed = card_for(problem, is_merged: true).lines()
-  expect printed[0].contains("room for {cooler.wheels} wheel")
-  expect printed[0].contains("of {cooler.wedges_per_wheel} wedge")
-  expect printed[2].contains("throw out what you've had for {cooler.shelf_life} week")
-
-  var header = ""
-  for age in 1..cooler.shelf_life { header.add("{age} wk old ") }
-  expect printed[5].words().list().join(" ") == header + "Order Price Waste Sellout"
-}
-
-test "the card says when an order arrives, and which week each column of wheels counts" (
+test "with a standing order, each stock has one exact line, which keeps to it" (
   seed: u32,
+  is_merged: Bool,
 ) {
-  problem = ordered_ahead(seed)
-  cooler = problem.cooler
-  paragraphs = card_for(problem, is_merged: true).split_text("\n\n").list()
-  expect paragraphs[1].contains("throw out what you've had for {cooler.shelf_life} week")
-  expect paragraphs[1].contains("arrive {cooler.lead_time} week")
-
-  var header =
-    ["Due now ", "Due in 1 wk ", "Due in 2 wk ", "Due in 3 wk "][..cooler.lead_time].join("")
-  for age in 1..cooler.shelf_life { header.add("{age} wk old ") }
-  expect paragraphs[2].lines()[0].words().list().join(" ") == header + "Order Price Waste Sellout"
+  expect_exact_lines(on_standing_order(seed), is_merged)
 }
 
-const labels: List<Text> = ["Profit", "Ordered", "Sold", "Waste", "Sellouts", "Markdowns"]
-
-fn measure(label: Str, action: Action, week: Outcome) -> F64 {
-  match label {
-    "Profit" => week.profit
-    "Ordered" => F64(action.order)
-    "Sold" => F64(week.sold)
-    "Waste" => F64(week.wasted)
-    "Sellouts" => if week.missed > 0 { 100.0 } else { 0.0 }
-    else => if action.pricing is :reduced { 100.0 } else { 0.0 }
-  }
-}
-
-fn rounding_of(label: Str) -> F64 {
-  if label is "Sellouts" | "Markdowns" { 0.0501 } else { 0.00501 }
-}
+// ---- No plan earns more in the long run ----
 
 test "following the card earns the best profit, with the averages that it prints" (
   small: Small,
@@ -202,91 +258,81 @@ test "following the card earns the best profit, with the averages that it prints
 }
 
 test "with cents and uneven odds, the card earns the best profit from any stock" (seed: u32) {
-  problem = varied(seed)
-  rows = read_rows(card_for(problem, is_merged: true))
-  stall = Stall.new(problem, has_surprises: true)
-  expect stall.is_best(stock => look_up(rows, stock), allowance(problem))
+  Trial(varied(seed)).expect_best_profit()
 }
 
-test "the card is as good when hardly anybody pays the full price" (seed: u32) {
-  problem = overpriced(seed)
-  rows = read_rows(card_for(problem, is_merged: true))
-  stall = Stall.new(problem, has_surprises: true)
-  expect stall.is_best(stock => look_up(rows, stock), allowance(problem))
-  expect stall.improvement(stock => look_up(rows, stock), allowance(problem)) == none
+test "no plan or line beats the card when hardly anybody pays the full price" (seed: u32) {
+  Trial(overpriced(seed)).expect_unbeaten()
 }
 
 test "with a lead time, the card earns the best profit from any stock, and has no poor line" (
   seed: u32,
 ) {
-  problem = ordered_ahead(seed)
-  rows = read_rows(card_for(problem, is_merged: true))
-  stall = Stall.new(problem, has_surprises: true)
-  expect stall.is_best(stock => look_up(rows, stock), allowance(problem))
-  expect stall.improvement(stock => look_up(rows, stock), allowance(problem)) == none
+  Trial(ordered_ahead(seed)).expect_unbeaten()
 }
 
-// NOTES.md allows two ten-thousandths of the full price a week. However high that price is, what
-// she loses has to be as small a part of what a full cooler would take in. If that's nothing,
-// there's still the rounding in what a standing order costs.
-fn allowance(problem: Problem) -> F64 {
-  wedges = problem.cooler.wheels * problem.cooler.wedges_per_wheel
-  takings = max(cents_taken(problem.full, wedges), cents_taken(problem.reduced, wedges))
-  wheels = min(problem.standing_order, problem.cooler.wheels) * problem.cooler.shelf_life
-  rounding = 2e-14 * F64(wheels) * F64(problem.wheel_cost.units)
-  max(2e-4 * min(F64(problem.full.price.units), takings), rounding) / 100.0
+test "no plan or line beats a busy stall's card, which it takes leaps to find" (seed: FewSeeds) {
+  Trial(Problem { ..busy(seed), standing_order: 0 }).expect_unbeaten()
 }
 
-fn cents_taken(terms: Offer, wedges: Int) -> F64 {
-  sold = terms.demand.levels.sum(level => level.percent.units * min(level.wedges, wedges))
-  F64(sold) / 1e4 * F64(terms.price.units)
+test "from any stock, no plan that keeps to the standing order beats the card" (seed: u32) {
+  Trial(on_standing_order(seed)).leveled().expect_unbeaten()
 }
 
-fn expect_no_poor_line(problem: Problem) {
-  rows = read_rows(card_for(problem, is_merged: true))
-  stall = Stall.new(problem, has_surprises: true)
-  expect stall.improvement(stock => look_up(rows, stock), allowance(problem)) == none
+test "the card loses the least that it can when nothing ever sells" {
+  cooler = Cooler { wheels: 2, wedges_per_wheel: 1, shelf_life: 3, lead_time: 1 }
+  (full, reduced) = (offer(11.95, "0:100"), offer(10.89, "0:100"))
+  problem = Problem { cooler, wheel_cost: 10.21, full, reduced, standing_order: 1 }
+  Trial(problem).leveled().expect_unbeaten()
 }
+
+// A cut wheel may or may not sell out in time to bring its next order forward.
+test "the card is the best when luck decides which rhythm the deliveries are stuck in" {
+  cooler = Cooler { wheels: 2, wedges_per_wheel: 7, shelf_life: 5, lead_time: 2 }
+  (full, reduced) = (offer(7, "1:30,3:70"), offer(6, "2:10,3:90"))
+  problem = Problem { cooler, wheel_cost: 28, full, reduced, standing_order: 2 }
+  Trial(problem).leveled().expect_unbeaten()
+}
+
+// ---- No line passes up a gain ----
 
 test "no line has a better action, however seldom it comes up" (small: Small) {
-  expect_no_poor_line(small.problem())
+  Trial(small.problem()).expect_no_poor_line()
 }
 
-test "nor has any line with cents and uneven odds" (seed: u32) { expect_no_poor_line(varied(seed)) }
+test "with cents and uneven odds, no line has a better action" (seed: u32) {
+  Trial(varied(seed)).expect_no_poor_line()
+}
 
 test "spare wedges aren't carried forever when the demand comes in round numbers" {
   cooler = Cooler { wheels: 3, wedges_per_wheel: 6, shelf_life: 8 }
   (full, reduced) = (offer(6, "0:5,3:90,6:5"), offer(4.80, "1:5,4:90,7:5"))
-  expect_no_poor_line(Problem { cooler, wheel_cost: 18, full, reduced })
+  Trial(Problem { cooler, wheel_cost: 18, full, reduced }).expect_no_poor_line()
 }
 
 test "no line is poor when it takes a rare week to use the spare wedges" {
   cooler = Cooler { wheels: 4, wedges_per_wheel: 12, shelf_life: 3 }
   full = offer(0.11, each("11:0.02,18:99.98", "14:99.93,16:0.07"))
-  expect_no_poor_line(Problem { cooler, wheel_cost: 1.19, full, reduced: offer(0.08, "40:100") })
+  Trial(Problem { cooler, wheel_cost: 1.19, full, reduced: offer(0.08, "40:100") })
+    .expect_no_poor_line()
 }
 
 // With one wheel due now, ordering none is 0.20 ahead after 5,000 weeks, but behind in the end.
 test "a line isn't poor for passing up a gain that a freak week takes back" {
   cooler = Cooler { wheels: 2, wedges_per_wheel: 5, shelf_life: 4, lead_time: 2 }
   (full, reduced) = (offer(0.14, "1:100"), offer(0.13, "6:0.04,3:99.96"))
-  expect_no_poor_line(Problem { cooler, wheel_cost: 0.41, full, reduced })
+  Trial(Problem { cooler, wheel_cost: 0.41, full, reduced }).expect_no_poor_line()
 }
-
-type FewSeeds = u32 where it < 30
 
 // The plain model can't list so large a cooler, so it judges the stocks that fit in a small one.
 test "no line is poor when the cooler has far more room than she needs" (seed: FewSeeds) {
   problem = by_the_wheel(seed)
   roomy = Problem { ..problem, cooler: Cooler { ..problem.cooler, wheels: 200 } }
-  rows = read_rows(card_for(roomy, is_merged: true))
-  stall = Stall.new(problem, has_surprises: true)
-  expect stall.improvement(stock => look_up(rows, stock), allowance(problem)) == none
+  Trial.of(rows_for(roomy), problem).expect_no_poor_line()
 }
 
 test "the plain model notices a glut that isn't marked down, though the average is as good" {
-  rows = read_rows(card_for(brie(), is_merged: true))
-  stall = Stall.new(brie(), has_surprises: true)
+  Trial { rows, stall, .. } = Trial(brie())
   expect stall.is_best(stock => with_a_slip(rows, stock), allowance(brie()))
   expect stall.improvement(stock => with_a_slip(rows, stock), allowance(brie()))?.stock == [20]
 }
@@ -295,53 +341,43 @@ fn with_a_slip(rows: [Row], stock: Stock) -> Action {
   if stock == [20] { Action { order: 0, pricing: :full } } else { look_up(rows, stock) }
 }
 
-test "with cents and uneven odds, following the card gives the averages that it prints" (
+// ---- Ties go to the smaller order, and then the full price ----
+
+test "no line could have a smaller order or the full price, and earn just the same" (seed: u32) {
+  Trial(varied(seed)).expect_no_missed_tie()
+}
+
+test "with a lead time, no line misses a tie with a smaller order or the full price" (seed: u32) {
+  Trial(ordered_ahead(seed)).expect_no_missed_tie()
+}
+
+test "with a standing order, no line misses a tie with a smaller order or the full price" (
   seed: u32,
 ) {
-  expect_printed_averages(varied(seed))
+  Trial(on_standing_order(seed)).expect_no_missed_tie()
 }
 
-test "with a lead time too, following the card gives the averages that it prints" (seed: u32) {
-  expect_printed_averages(ordered_ahead(seed))
-}
+// ---- The figures are what following the card gives ----
 
-// She orders every fifth week, except when a wheel sells out early, which hardly ever happens.
-test "the averages are right for a cycle that very seldom slips" {
-  cooler = Cooler { wheels: 1, wedges_per_wheel: 6, shelf_life: 5, lead_time: 1 }
-  (full, reduced) = (offer(64_060_269.48, "0:100"), offer(49_029_268.29, "2:3.34,0:8.44,1:88.22"))
-  expect_printed_averages(Problem { cooler, wheel_cost: 108_070_546.56, full, reduced })
-}
+const labels: List<Text> = ["Profit", "Ordered", "Sold", "Waste", "Sellouts", "Markdowns"]
 
-test "averages that never settle are those of the second thousand years" {
-  expect_printed_averages(drifting())
-}
-
-// By hand: an average week sells 2.9999 wedges, each for 40,000 more than it cost. The first
-// thousand years earn less, since they pay for the spare wedges.
-test "averages that never settle leave out the years of warming up" {
-  (full, reduced) = (offer(60_000, "2:0.01,3:99.99"), offer(20_000, "7:100"))
-  card = card_for(Problem { ..drifting(), wheel_cost: 120_000, full, reduced }, is_merged: true)
-  expect card.contains("taken over 1,000 years")
-  expect long_run_figure(card, "Profit") == 119_996.0
-}
-
-test "averages that would take too long are taken over fewer years, and the card says how many" {
-  model = Model.new(drifting())
-  policy = solver.solve(model)
-  hurried = outlook.long_run(model, policy.actions, work: 1_000_000)
-  card = text(model, policy, lines.merged(model.stocks, policy.actions), hurried)
-  expect card.contains("taken over 218 years")
-
-  rows = read_rows(card)
-  weeks = Stall.new(drifting()).weeks_under(stock => look_up(rows, stock), 218 * 52)
-  for label in labels {
-    average = weeks.sum(((action, week)) => week.chance * measure(label, action, week))
-    expect is_near(long_run_figure(card, label), average, within: rounding_of(label))
+fn measure(label: Str, action: Action, week: Outcome) -> F64 {
+  match label {
+    "Profit" => week.profit
+    "Ordered" => F64(action.order)
+    "Sold" => F64(week.sold)
+    "Waste" => F64(week.wasted)
+    "Sellouts" => if week.missed > 0 { 100.0 } else { 0.0 }
+    else => if action.pricing is :reduced { 100.0 } else { 0.0 }
   }
 }
 
+fn rounding_of(label: Str) -> F64 {
+  if label is "Sellouts" | "Markdowns" { 0.0501 } else { 0.00501 }
+}
+
 fn expect_printed_averages(problem: Problem) {
-  card = card_for(problem, is_merged: true)
+  card = card_for(problem)
   rows = read_rows(card)
 
   // 720,720 weeks are a whole number of any cycle of up to 16. It takes many of those to even out a
@@ -366,42 +402,25 @@ fn expect_printed_averages(problem: Problem) {
   }
 }
 
-test "the varied problems often have cents, rare weeks, markdowns and ranges" {
-  problems = List.filled_by(100, seed => varied(u32(seed)))
-  expect problems.count(problem => problem.full.price.units % 100 != 0) > 50
-  expect problems.count(problem => problem.full.demand.levels.any(level => level.percent < 1)) > 20
-
-  cards = problems.map(problem => read_rows(card_for(problem, is_merged: true)))
-  expect cards.count(rows => rows[0].action.order > 0) > 50
-  expect cards.count(rows => Set.of(rows.map(row => row.price)).size == 2) > 30
-  expect cards.count(rows => rows.any(row => row.waste.low < row.waste.high)) > 30
-}
-
-test "the problems with a lead time often have orders and markdowns" {
-  cards =
-    List.filled_by(100, seed => read_rows(card_for(ordered_ahead(u32(seed)), is_merged: true)))
-  expect cards.count(rows => rows[0].action.order > 0) > 50
-  expect cards.count(rows => Set.of(rows.map(row => row.price)).size == 2) > 30
-}
-
-test "with a standing order, the lines are as exact, and each keeps to it" (
+test "with cents and uneven odds, following the card gives the averages that it prints" (
   seed: u32,
-  is_merged: Bool,
 ) {
-  expect_exact_lines(on_standing_order(seed), is_merged)
+  expect_printed_averages(varied(seed))
+}
+
+test "with a lead time, following the card gives the averages that it prints" (seed: u32) {
+  expect_printed_averages(ordered_ahead(seed))
 }
 
 test "with a standing order, following the card gives the averages that it prints" (seed: u32) {
   expect_printed_averages(on_standing_order(seed))
 }
 
-test "following the card for 52 weeks earns the first year's profit that it prints" (seed: u32) {
-  problem = on_standing_order(seed)
-  card = card_for(problem, is_merged: true)
-  rows = read_rows(card)
-  earned = Stall.new(problem).totals_under(stock => look_up(rows, stock), 52)[0]
-  expect figure_after(card, "In the first year, expect a profit of ") is some(profit)
-    and is_near(profit, earned / 52.0, within: 0.00501)
+// She orders every fifth week, except when a wheel sells out early, which hardly ever happens.
+test "the averages are right for a cycle that very seldom slips" {
+  cooler = Cooler { wheels: 1, wedges_per_wheel: 6, shelf_life: 5, lead_time: 1 }
+  (full, reduced) = (offer(64_060_269.48, "0:100"), offer(49_029_268.29, "2:3.34,0:8.44,1:88.22"))
+  expect_printed_averages(Problem { cooler, wheel_cost: 108_070_546.56, full, reduced })
 }
 
 // The profit over exactly 52,000 weeks varies by 96 with the week of the cycle that they begin in.
@@ -418,71 +437,71 @@ test "the averages are right for a cycle that's still drifting" {
   })
 }
 
-fn expect_best_from_each_stock(problem: Problem) {
-  rows = read_rows(card_for(problem, is_merged: true))
-  stall = Stall.new(problem, has_surprises: true)
-      .leveled(stock => look_up(rows, stock), allowance(problem))
-    else panic("a choice leads higher")
-  expect stall.is_best(stock => look_up(rows, stock), allowance(problem))
-  expect stall.improvement(stock => look_up(rows, stock), allowance(problem)) == none
+test "averages that never settle are those of the second thousand years" {
+  expect_printed_averages(drifting())
 }
 
-test "from any stock, no plan that keeps to the standing order beats the card" (seed: u32) {
-  expect_best_from_each_stock(on_standing_order(seed))
+// By hand: an average week sells 2.9999 wedges, each for 40,000 more than it cost. The first
+// thousand years earn less, since they pay for the spare wedges.
+test "averages that never settle leave out the years of warming up" {
+  (full, reduced) = (offer(60_000, "2:0.01,3:99.99"), offer(20_000, "7:100"))
+  card = card_for(Problem { ..drifting(), wheel_cost: 120_000, full, reduced })
+  expect card.contains("taken over 1,000 years")
+  expect long_run_figure(card, "Profit") == 119_996.0
 }
 
-test "nor does any plan beat a busy stall's card, which it takes leaps to find" (seed: FewSeeds) {
-  problem = Problem { ..busy(seed), standing_order: 0 }
-  rows = read_rows(card_for(problem, is_merged: true))
-  stall = Stall.new(problem, has_surprises: true)
-  expect stall.is_best(stock => look_up(rows, stock), allowance(problem))
-  expect stall.improvement(stock => look_up(rows, stock), allowance(problem)) == none
+test "averages that would take too long are taken over fewer years, and the card says how many" {
+  model = Model.new(drifting())
+  policy = solver.solve(model)
+  hurried = outlook.long_run(model, policy.actions, work: 1_000_000)
+  card = text(model, policy, lines.merged(model.stocks, policy.actions), hurried)
+  expect card.contains("taken over 218 years")
+
+  rows = read_rows(card)
+  weeks = Stall.new(drifting()).weeks_under(stock => look_up(rows, stock), 218 * 52)
+  for label in labels {
+    average = weeks.sum(((action, week)) => week.chance * measure(label, action, week))
+    expect is_near(long_run_figure(card, label), average, within: rounding_of(label))
+  }
 }
 
-fn expect_no_missed_tie(problem: Problem) {
-  rows = read_rows(card_for(problem, is_merged: true))
-  stall = Stall.new(problem, has_surprises: true)
-  expect stall.missed_tie(stock => look_up(rows, stock), allowance(problem) / 10_000.0) == none
+test "following the card for 52 weeks earns the first year's profit that it prints" (seed: u32) {
+  problem = on_standing_order(seed)
+  card = card_for(problem)
+  rows = read_rows(card)
+  earned = Stall.new(problem).totals_under(stock => look_up(rows, stock), 52)[0]
+  expect figure_after(card, "In the first year, expect a profit of ") is some(profit)
+    and is_near(profit, earned / 52.0, within: 0.00501)
 }
 
-test "no line could have a smaller order or the full price, and earn just the same" (seed: u32) {
-  expect_no_missed_tie(varied(seed))
+// ---- The generated problems are worth testing ----
+
+test "the varied problems often have cents, rare weeks, markdowns and ranges" {
+  problems = List.filled_by(100, seed => varied(u32(seed)))
+  expect problems.count(problem => problem.full.price.units % 100 != 0) > 50
+  expect problems.count(problem => problem.full.demand.levels.any(level => level.percent < 1)) > 20
+
+  cards = problems.map(problem => rows_for(problem))
+  expect cards.count(rows => rows[0].action.order > 0) > 50
+  expect cards.count(rows => Set.of(rows.map(row => row.price)).size == 2) > 30
+  expect cards.count(rows => rows.any(row => row.waste.low < row.waste.high)) > 30
 }
 
-test "nor could any line with a lead time" (seed: u32) { expect_no_missed_tie(ordered_ahead(seed)) }
-
-test "nor could any line with a standing order" (seed: u32) {
-  expect_no_missed_tie(on_standing_order(seed))
-}
-
-test "the card loses the least that it can when nothing ever sells" {
-  cooler = Cooler { wheels: 2, wedges_per_wheel: 1, shelf_life: 3, lead_time: 1 }
-  (full, reduced) = (offer(11.95, "0:100"), offer(10.89, "0:100"))
-  expect_best_from_each_stock(Problem {
-    cooler,
-    wheel_cost: 10.21,
-    full,
-    reduced,
-    standing_order: 1,
-  })
-}
-
-// A cut wheel may or may not sell out in time to bring its next order forward.
-test "the card is the best when luck decides which rhythm the deliveries are stuck in" {
-  cooler = Cooler { wheels: 2, wedges_per_wheel: 7, shelf_life: 5, lead_time: 2 }
-  (full, reduced) = (offer(7, "1:30,3:70"), offer(6, "2:10,3:90"))
-  expect_best_from_each_stock(Problem { cooler, wheel_cost: 28, full, reduced, standing_order: 2 })
+test "the problems with a lead time often have orders and markdowns" {
+  cards = List.filled_by(100, seed => rows_for(ordered_ahead(u32(seed))))
+  expect cards.count(rows => rows[0].action.order > 0) > 50
+  expect cards.count(rows => Set.of(rows.map(row => row.price)).size == 2) > 30
 }
 
 test "the standing orders are often topped up or cut down, and some leave her stuck" {
   var topped_up = 0, cut_down = 0, stuck = 0
   for seed in 0..100 {
     problem = on_standing_order(u32(seed))
-    rows = read_rows(card_for(problem, is_merged: true))
+    Trial { rows, stall, .. } = Trial(problem)
     if rows.any(row => row.action.order > problem.standing_order) { topped_up += 1 }
     if rows.any(row => row.action.order < problem.standing_order) { cut_down += 1 }
 
-    profits = Stall.new(problem, has_surprises: true).profits_under(stock => look_up(rows, stock))
+    profits = stall.profits_under(stock => look_up(rows, stock))
     if profits.any(profit => not is_near(profit, profits[0], allowance(problem))) { stuck += 1 }
   }
 

@@ -19,7 +19,7 @@ test "a leap's total is its first week and the rest, unless it ends first" (seed
   }
 }
 
-test "it gives up only when the work runs out" {
+test "a leap is refused only when the work runs out" {
   model = Model.new(brie())
   (actions, stocks) = (any_plan(model, 0), every_stock(model))
   needed = Leap.of(model, actions, stocks, 52.0, 1_000_000)?.work else panic("it's small")

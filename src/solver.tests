@@ -50,7 +50,7 @@ test "a plan that repeats every 160 weeks settles in a few of its cycles" {
   expect policy.actions[159] == at_full_price(0)
 }
 
-test "it gives up only when the work runs out" {
+test "the solver gives up only when the work runs out" {
   model = Model.new(brie())
   policy = solve(model)
   needed = policy.rounds * model.outcome_count()
@@ -130,7 +130,7 @@ test "the actions don't depend on the currency" {
   expect actions_for(costly) == actions_for(brie())
 }
 
-test "nearly equal plans settle as quickly in a currency with large numbers" {
+test "nearly equal plans settle quickly in a currency with large numbers" {
   cooler = Cooler { wheels: 6, wedges_per_wheel: 10, shelf_life: 5 }
   (full_odds, reduced_odds) = ("10:10,20:20,30:40,40:20,50:10", "14:100")
   for unit in [Cents.units(1), Cents.units(1000)] {
@@ -156,13 +156,16 @@ test "the profit settles in 3,000 rounds, however many weeks it takes to tell pl
 
 test "no plan earns more than the policy" (small: Small) { expect_best_policy(small.problem()) }
 
-test "nor does any plan when an order takes a week" (small: Small) {
+test "no plan earns more than the policy when an order takes a week" (small: Small) {
   expect_best_policy(with_lead_time(small.problem(), 1))
 }
 
 type FewWheels = Int where 1 <= it <= 3
 
-test "nor does any plan that keeps to a standing order" (small: Small, standing_order: FewWheels) {
+test "no plan that keeps to a standing order earns more than the policy" (
+  small: Small,
+  standing_order: FewWheels,
+) {
   expect_best_policy(Problem { ..small.problem(), standing_order })
 }
 
