@@ -4,7 +4,7 @@
 // 2, 0, 2, 0 or 1, 1, 1, 1. Each rhythm has its own profit, so the solver's gains never all meet.
 // But the profit from a stock depends only on the gains of the stocks that it can lead to.
 
-import ./model { Model }
+import ./model { Model, StockId }
 import ./problem { Action, Pricing }
 
 // Whether it can show that from every stock, the actions earn within the allowance of the best
@@ -32,7 +32,7 @@ pub fn are_close(
   losses =
     lift(model, actions, own_gains.map(gain => -gain / step), steps, passes) else return false
 
-  every stock, ceiling in ceilings { ceiling + losses[stock] <= steps }
+  every id, ceiling in ceilings { ceiling + losses[id] <= steps }
 }
 
 // Raises each stock's level to a whole number that isn't expected to rise in a week of this plan,
@@ -44,17 +44,17 @@ fn lift(model: Model, plan: [Action]?, start: [F64], max_lift: F64, passes: Size
   var levels = start.map(level => level.ceil())
   for _ in 0..passes {
     var is_steady = true
-    for stock in 0..model.stocks.size {
+    for id in 0..model.stocks.size {
       expected = if plan is some(actions) {
-        rise(model, levels, stock, actions[stock])
+        rise(model, levels, id, actions[id])
       } else {
-        highest_rise(model, levels, stock)
+        highest_rise(model, levels, id)
       }
 
       if expected <= 0.0 { continue }
       is_steady = false
-      levels[stock] += expected.ceil()
-      if levels[stock] - start[stock] > max_lift { return none }
+      levels[id] += expected.ceil()
+      if levels[id] - start[id] > max_lift { return none }
     }
 
     if is_steady { return levels }
@@ -64,25 +64,25 @@ fn lift(model: Model, plan: [Action]?, start: [F64], max_lift: F64, passes: Size
 }
 
 // Returns how much higher next week's stock's level is than this one's, on average.
-fn rise(model: Model, levels: [F64], stock: Size, action: Action) -> F64 {
-  proved require model.allows(stock, action)
+fn rise(model: Model, levels: [F64], id: StockId, action: Action) -> F64 {
+  proved require model.allows(id, action)
 
   var total = 0.0
-  model.each_outcome(stock, action, (next, chance) => {
-    total += chance * (levels[next] - levels[stock])
+  model.each_outcome(id, action, (next, chance) => {
+    total += chance * (levels[next] - levels[id])
   })
 
   total
 }
 
-fn highest_rise(model: Model, levels: [F64], stock: Size) -> F64 {
-  proved require stock < model.stocks.size
+fn highest_rise(model: Model, levels: [F64], id: StockId) -> F64 {
+  proved require id < model.stocks.size
 
   var highest = -F64.infinity()
-  room = model.rooms[stock]
+  room = model.rooms[id]
   for order in model.problem.least_order(room)..=room {
     for pricing in Pricing.all {
-      highest = max(highest, rise(model, levels, stock, Action { order, pricing }))
+      highest = max(highest, rise(model, levels, id, Action { order, pricing }))
     }
   }
 

@@ -6,7 +6,7 @@
 // parts' weights. That gives the same shares as taking it stock by stock.
 
 import ./leap { Leap }
-import ./model { Model }
+import ./model { Model, StockId }
 import ./problem { Action }
 
 const max_parts = 60
@@ -21,15 +21,15 @@ pub type Drift { parts: List<List<F64>>, rounds_per_leap: F64 }
 pub fn Drift.of(
   model: Model,
   actions: [Action],
-  stocks: [Size],
+  ids: [StockId],
   take shares: List<F64>,
   rounds_per_leap: F64,
   max_work: Int,
 ) -> Drift? {
-  proved require model.allows_all(actions) and every stock in stocks { stock < actions.size }
+  proved require model.allows_all(actions) and every id in ids { id < actions.size }
 
   // A round is half a week. Taking the leaps is about as much work as making one.
-  leap = try Leap.of(model, actions, stocks, rounds_per_leap / 2.0, max_work / 2)
+  leap = try Leap.of(model, actions, ids, rounds_per_leap / 2.0, max_work / 2)
   var parts = List<List<F64>>(), rest = shares
   for _ in 0..max_parts {
     part = leap.endings(rest)
@@ -54,7 +54,7 @@ pub fn Drift.sum(self, first: Int, end: Int) -> List<F64> {
 
   var sums = List.filled(@parts[0].size, 0.0)
   for at, part in @parts {
-    for stock, share in part { sums[stock] += totals[at] * share }
+    for row, share in part { sums[row] += totals[at] * share }
   }
 
   // Rounding can leave a share of nothing a hair below 0, which would print with a minus sign.

@@ -5,7 +5,7 @@
 // plan has cycles, or stocks that never lead to each other. Chances are never subtracted, so that
 // rare weeks aren't lost in rounding (the method of Grassmann, Taksar and Heyman).
 
-import ./model { Model }
+import ./model { Model, StockId }
 import ./problem { Action }
 
 // Smaller chances count as none. Left to dwindle, they'd become subnormal floats, on which
@@ -43,26 +43,26 @@ pub type Leap {
 pub fn Leap.of(
   model: Model,
   actions: [Action],
-  stocks: [Size],
+  ids: [StockId],
   weeks: F64,
   max_work: Int,
 ) -> Leap? {
-  proved require model.allows_all(actions) and every stock in stocks { stock < actions.size }
+  proved require model.allows_all(actions) and every id in ids { id < actions.size }
   claim terminates
 
-  var numbers: List<u32?> = List.filled(actions.size, none)
-  for row, stock in stocks { numbers[stock] = u32(row) }
+  var row_of: List<u32?> = List.filled(actions.size, none)
+  for row, id in ids { row_of[id] = u32(row) }
 
   var leap = Leap {
-    work: stocks.size * work_to_store,
+    work: ids.size * work_to_store,
     weeks,
-    rows: List.filled(stocks.size, Row { ending: 1.0 / weeks }),
-    slots: List.filled(stocks.size, Size(0)),
+    rows: List.filled(ids.size, Row { ending: 1.0 / weeks }),
+    slots: List.filled(ids.size, Size(0)),
   }
 
-  for row, stock in stocks {
-    model.each_outcome(stock, actions[stock], (next, chance) => {
-      leap.link(row, numbers[next] else panic("the stocks lead only to each other"), chance)
+  for row, id in ids {
+    model.each_outcome(id, actions[id], (next, chance) => {
+      leap.link(row, row_of[next] else panic("the stocks lead only to each other"), chance)
     })
 
     if leap.is_too_large(max_work) { return none }

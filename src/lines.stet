@@ -55,15 +55,15 @@ pub proof fn one_line_matches(
   if stocks.find(stock) is some(at) { some_line_has(lines, stocks.size, at) }
 }
 
-proof fn lines_are_apart(lines: [Line], stocks: Int) {
-  require splits(lines, stocks)
+proof fn lines_are_apart(lines: [Line], stock_count: Int) {
+  require splits(lines, stock_count)
   claim every later in 0..lines.size {
     every at in 0..later { lines[at].end <= lines[later].first }
   }
 }
 
-proof fn some_line_has(lines: [Line], stocks: Int, at: Int) {
-  require splits(lines, stocks), 0 <= at < stocks
+proof fn some_line_has(lines: [Line], stock_count: Int, at: Int) {
+  require splits(lines, stock_count), 0 <= at < stock_count
   claim any line in lines { line.first <= at < line.end }
 
   if lines.find_where(line => at < line.end) is some(found) { prove lines[found].first <= at }
@@ -138,10 +138,10 @@ fn first_difference(stock: Stock, other: Stock) -> Size? {
 }
 
 // Whether the lines take up the stocks in turn, so that each stock is on exactly one line.
-pub spec fn splits(lines: [Line], stocks: Int) -> Bool {
+pub spec fn splits(lines: [Line], stock_count: Int) -> Bool {
   (every at, line in lines {
-    line.first == end_of(lines[..at]) and line.first < line.end <= stocks
-  }) and end_of(lines) == stocks
+    line.first == end_of(lines[..at]) and line.first < line.end <= stock_count
+  }) and end_of(lines) == stock_count
 }
 
 spec fn end_of(lines: [Line]) -> Int { lines.last()?.end else 0 }

@@ -1,7 +1,7 @@
 // Works out what each stock is worth, by looking further and further ahead.
 
 import ./leap { Leap }
-import ./model { Model }
+import ./model { Model, StockId }
 import ./problem { Action, Pricing, to_float }
 
 // Each leap looks four times as far ahead, so these reach trillions of weeks.
@@ -58,9 +58,9 @@ pub fn settle(
     // over it (Halpern's iteration). A stretch of one round is half a step.
     steps += 1
     pull = 1.0 / F64(steps + 1)
-    for stock, edit value in ahead.values {
-      stepped = value + ahead.gains[stock] - ahead.gains[0]
-      value = stepped + pull * (start[stock] - stepped)
+    for id, edit value in ahead.values {
+      stepped = value + ahead.gains[id] - ahead.gains[0]
+      value = stepped + pull * (start[id] - stepped)
     }
 
     if steps >= stretch(rounds) { (start, steps) = (ahead.values, 0) }
@@ -109,17 +109,17 @@ fn Lookahead.leap(
   proved require if plan is some(actions) { model.allows_all(actions) }
 
   (weeks, tolerance) = (3.0 * @weeks, tolerance_for(model))
-  stocks = List.filled_by(model.stocks.size, stock => Size(stock))
+  ids = model.ids()
   landing = copy @values
   @weeks += weeks
   for _ in 0..max_steps {
     chosen: List<Action> = if plan is none { choose_all(model, @values, 0.0) } else { [] }
-    leap = Leap.of(model, plan else chosen, stocks, weeks, min(work_per_step, work_left))
-      else return false
+    leap =
+      Leap.of(model, plan else chosen, ids, weeks, min(work_per_step, work_left)) else return false
     work_left -= leap.work + if plan is none { 2 * model.outcome_count() } else { 0 }
 
     added = leap.totals(@errors(landing, weeks))
-    for stock, edit value in @values { value += added[stock] - added[0] }
+    for id, edit value in @values { value += added[id] - added[0] }
     if not @values.all(value => 16.0 * F64.epsilon() * value.abs() <= tolerance) { return false }
 
     @take_round(model, plan)
@@ -132,8 +132,8 @@ fn Lookahead.leap(
 // The values are right for a leap when each has risen by its gain for every week. This returns how
 // far short each is, per week.
 fn Lookahead.errors(self, landing: [F64], weeks: F64) -> List<F64> {
-  List.filled_by(landing.size, stock => {
-    @gains[stock] - @gains[0] - (@values[stock] - landing[stock]) / weeks
+  List.filled_by(landing.size, id => {
+    @gains[id] - @gains[0] - (@values[id] - landing[id]) / weeks
   })
 }
 
@@ -152,15 +152,15 @@ fn Lookahead.take_round(edit self, model: Model, plan: [Action]?) {
   proved require if plan is some(actions) { model.allows_all(actions) }
 
   var low = F64.infinity(), high = -F64.infinity()
-  for stock in 0..model.stocks.size {
+  for id in 0..model.stocks.size {
     worth = if plan is some(actions) {
-      model.worth(@values, stock, actions[stock])
+      model.worth(@values, id, actions[id])
     } else {
-      best_worth(model, @values, stock)
+      best_worth(model, @values, id)
     }
 
-    gain = worth - @values[stock]
-    @gains[stock] = gain
+    gain = worth - @values[id]
+    @gains[id] = gain
     low = min(low, gain)
     high = max(high, gain)
   }
@@ -169,14 +169,14 @@ fn Lookahead.take_round(edit self, model: Model, plan: [Action]?) {
   @rounds += 1
 }
 
-pub fn best_worth(model: Model, values: [F64], stock: Size) -> F64 {
-  proved require stock < model.stocks.size
+pub fn best_worth(model: Model, values: [F64], id: StockId) -> F64 {
+  proved require id < model.stocks.size
 
   var best = -F64.infinity()
-  room = model.rooms[stock]
+  room = model.rooms[id]
   for order in model.problem.least_order(room)..=room {
     for pricing in Pricing.all {
-      best = max(best, model.worth(values, stock, Action { order, pricing }))
+      best = max(best, model.worth(values, id, Action { order, pricing }))
     }
   }
 
@@ -184,22 +184,22 @@ pub fn best_worth(model: Model, values: [F64], stock: Size) -> F64 {
 }
 
 pub fn choose_all(model: Model, values: [F64], margin: F64) -> List<Action> {
-  List.filled_by(model.stocks.size, stock => choose(model, values, stock, margin))
+  List.filled_by(model.stocks.size, id => choose(model, values, id, margin))
 }
 
 // Among actions within the margin of the best, it takes the smallest order, and then the full
 // price.
-pub fn choose(model: Model, values: [F64], stock: Size, margin: F64) -> Action {
-  proved require stock < model.stocks.size
-  claim model.problem.cooler.has_room(model.stocks[stock], result.order)
-  claim model.problem.keeps_standing_order(model.stocks[stock], result.order)
+pub fn choose(model: Model, values: [F64], id: StockId, margin: F64) -> Action {
+  proved require id < model.stocks.size
+  claim model.problem.cooler.has_room(model.stocks[id], result.order)
+  claim model.problem.keeps_standing_order(model.stocks[id], result.order)
 
-  good_enough = best_worth(model, values, stock) - margin
-  room = model.rooms[stock]
+  good_enough = best_worth(model, values, id) - margin
+  room = model.rooms[id]
   for order in model.problem.least_order(room)..=room {
     for pricing in Pricing.all {
       action = Action { order, pricing }
-      if model.worth(values, stock, action) >= good_enough { return action }
+      if model.worth(values, id, action) >= good_enough { return action }
     }
   }
 

@@ -16,7 +16,9 @@ pub data TooManyStates { count: Int? }
 // `levels` counts those of both prices.
 pub data TooManyLevels { levels: Int, states: Int }
 
-// Stocks are numbered by their place in `stocks`, where the empty cooler comes first.
+// A stock's place in `Model.stocks`, where the empty cooler comes first.
+pub type StockId = Size
+
 pub type Model {
   pub readonly problem: Problem,
   pub readonly stocks: List<Stock>,
@@ -110,23 +112,23 @@ pub fn Model.new(problem: Problem) -> Model {
     prove rooms.map(room => room + 1) == stocks.map(stock => problem.cooler.order_count(stock))
   }
 
-  numbers = number_each(stocks)
+  ids = ids_of(stocks)
   first_states = number_states(rooms)
-  full = tabulate(problem, :full, stocks, numbers, rooms, first_states)
-  reduced = tabulate(problem, :reduced, stocks, numbers, rooms, first_states)
+  full = tabulate(problem, :full, stocks, ids, rooms, first_states)
+  reduced = tabulate(problem, :reduced, stocks, ids, rooms, first_states)
   Model { problem, stocks, rooms, first_states, full, reduced }
 }
 
-spec fn are_places_in(numbers: Map<Stock, u32>, stocks: [Stock]) -> Bool {
-  every stock, at in numbers { stocks.get(at) == stock }
+spec fn are_places_in(ids: Map<Stock, u32>, stocks: [Stock]) -> Bool {
+  every stock, at in ids { stocks.get(at) == stock }
 }
 
-fn number_each(stocks: [Stock]) -> Map<Stock, u32> {
+fn ids_of(stocks: [Stock]) -> Map<Stock, u32> {
   claim are_places_in(result, stocks)
 
-  var numbers = Map<Stock, u32>()
-  for at, stock in stocks { numbers[stock] = u32(at) }
-  numbers
+  var ids = Map<Stock, u32>()
+  for at, stock in stocks { ids[stock] = u32(at) }
+  ids
 }
 
 spec fn states_in(rooms: [Size]) -> Int { rooms.sum(room => room + 1) }
@@ -148,11 +150,11 @@ fn tabulate(
   problem: Problem,
   pricing: Pricing,
   stocks: [Stock],
-  numbers: Map<Stock, u32>,
+  ids: Map<Stock, u32>,
   rooms: [Size],
   first_states: [Size],
 ) -> Moves {
-  proved require are_places_in(numbers, stocks)
+  proved require are_places_in(ids, stocks)
   proved require rooms.size == stocks.size == first_states.size
   proved require every at, stock in stocks {
     not problem.cooler.has_room(stock, rooms[at] + 1) and first_states[at] == states_in(rooms[..at])
@@ -178,7 +180,7 @@ fn tabulate(
         })
       }
 
-      moves.add_week(problem, stocks, numbers, at, Action { order, pricing })
+      moves.add_week(problem, stocks, ids, at, Action { order, pricing })
     }
   }
 
@@ -189,22 +191,22 @@ fn Moves.add_week(
   edit self,
   problem: Problem,
   stocks: [Stock],
-  numbers: Map<Stock, u32>,
-  stock: Size,
+  ids: Map<Stock, u32>,
+  id: StockId,
   action: Action,
 ) {
   spec levels = problem.offer(action.pricing).demand.levels
-  proved require are_places_in(numbers, stocks) and stock < stocks.size
+  proved require are_places_in(ids, stocks) and id < stocks.size
   proved require @next_stocks.size == @profits.size * levels.size
-  claim @has_week(problem, stocks, old @profits.size, stocks[stock], action)
+  claim @has_week(problem, stocks, old @profits.size, stocks[id], action)
   claim @profits.size == old @profits.size + 1 and @next_stocks.size == @profits.size * levels.size
   claim identical(@profits[..old @profits.size], old @profits)
   claim (old @next_stocks).is_prefix_of(@next_stocks)
 
-  @profits.push(problem.forecast(stocks[stock], action).profit)
+  @profits.push(problem.forecast(stocks[id], action).profit)
   for level in problem.offer(action.pricing).demand.levels {
-    left = problem.cooler.play(stocks[stock], action.order, level.wedges).left
-    @next_stocks.push(numbers.get(left) else panic("every stock is listed"))
+    left = problem.cooler.play(stocks[id], action.order, level.wedges).left
+    @next_stocks.push(ids.get(left) else panic("every stock is listed"))
   }
 }
 
@@ -214,6 +216,8 @@ fn Model.moves(self, pricing: Pricing) -> read Moves {
     :reduced => @reduced
   }
 }
+
+pub fn Model.ids(self) -> List<StockId> { List.filled_by(@stocks.size, id => StockId(id)) }
 
 // Counts the ways that a week can go, over every state, price and level of demand.
 pub fn Model.outcome_count(self) -> Size { @full.next_stocks.size + @reduced.next_stocks.size }
@@ -226,80 +230,79 @@ pub fn Model.outcome_count_of(self, actions: [Action]) -> Int {
 pub fn Model.level_count(self, pricing: Pricing) -> Size { @moves(pricing).chances.size }
 
 // Any other action would read another stock's part of the tables.
-pub spec fn Model.allows(self, stock: Int, action: Action) -> Bool {
-  0 <= stock < @stocks.size and @problem.cooler.has_room(@stocks[stock], action.order)
+pub spec fn Model.allows(self, id: Int, action: Action) -> Bool {
+  0 <= id < @stocks.size and @problem.cooler.has_room(@stocks[id], action.order)
 }
 
 // Whether each stock has one action, whose order fits and keeps to the standing order.
 pub spec fn Model.allows_all(self, actions: [Action]) -> Bool {
-  actions.size == @stocks.size and every stock, action in actions {
-    @allows(stock, action) and @problem.keeps_standing_order(@stocks[stock], action.order)
+  actions.size == @stocks.size and every id, action in actions {
+    @allows(id, action) and @problem.keeps_standing_order(@stocks[id], action.order)
   }
 }
 
 // Returns the average profit of the week in which this action is taken.
-pub fn Model.profit(self, stock: Size, action: Action) -> F64 {
-  proved require @allows(stock, action)
-  claim identical(result, @problem.forecast(@stocks[stock], action).profit)
+pub fn Model.profit(self, id: StockId, action: Action) -> F64 {
+  proved require @allows(id, action)
+  claim identical(result, @problem.forecast(@stocks[id], action).profit)
 
-  @moves(action.pricing).profits[@first_states[stock] + action.order]
+  @moves(action.pricing).profits[@first_states[id] + action.order]
 }
 
 // Passes on the stock that each level of demand leaves for next week, and that level's chance.
-pub fn Model.each_outcome(self, stock: Size, action: Action, visit: fn(Size, F64)) {
-  proved require @allows(stock, action)
+pub fn Model.each_outcome(self, id: StockId, action: Action, visit: fn(StockId, F64)) {
+  proved require @allows(id, action)
 
   moves = @moves(action.pricing)
-  first = (@first_states[stock] + action.order) * moves.chances.size
+  first = (@first_states[id] + action.order) * moves.chances.size
   for level, chance in moves.chances { visit(moves.next_stocks[first + level], chance) }
 }
 
 // Returns this week's profit plus the value of what's left for next week.
-pub fn Model.worth(self, values: [F64], stock: Size, action: Action) -> F64 {
-  proved require @allows(stock, action)
+pub fn Model.worth(self, values: [F64], id: StockId, action: Action) -> F64 {
+  proved require @allows(id, action)
 
-  var total = @profit(stock, action)
-  @each_outcome(stock, action, (next, chance) => total += chance * values[next])
+  var total = @profit(id, action)
+  @each_outcome(id, action, (next, chance) => total += chance * values[next])
   total
 }
 
 // Lists these stocks and all that the actions can lead to from them, beginning with the last one
 // given. A good policy only ever leads to a small part of the stocks that the cooler can hold.
-pub fn Model.reached(self, actions: [Action], take waiting: List<Size>) -> List<Size> {
+pub fn Model.reached(self, actions: [Action], take waiting: List<StockId>) -> List<StockId> {
   proved require @allows_all(actions)
-  claim every stock in result { stock < actions.size }
+  claim every id in result { id < actions.size }
 
   var is_reached = List.filled(actions.size, false)
   var reached = List<Size>()
-  while waiting.pop() is some(stock) {
+  while waiting.pop() is some(id) {
     decreases (is_reached.count(is_done => not is_done), waiting.size)
 
-    if is_reached[stock] { continue }
-    is_reached[stock] = true
-    reached.push(stock)
-    @each_outcome(stock, actions[stock], (next, _) => waiting.push(next))
+    if is_reached[id] { continue }
+    is_reached[id] = true
+    reached.push(id)
+    @each_outcome(id, actions[id], (next, _) => waiting.push(next))
   }
 
   reached
 }
 
 // Lists what `each_outcome` passes on, since a claim can't speak of a callback.
-pub fn Model.outcomes(self, stock: Size, action: Action) -> List<(Size, F64)> {
-  proved require @allows(stock, action)
+pub fn Model.outcomes(self, id: StockId, action: Action) -> List<(StockId, F64)> {
+  proved require @allows(id, action)
   spec levels = @problem.offer(action.pricing).demand.levels
   claim result.size == levels.size and every at, level in levels {
-    @stocks.get(result[at].0)
-        == @problem.cooler.play(@stocks[stock], action.order, level.wedges).left
+    @stocks.get(result[at].0) == @problem.cooler.play(@stocks[id], action.order, level.wedges).left
       and identical(result[at].1, level.chance())
   }
 
-  var outcomes = List<(Size, F64)>()
+  var outcomes = List<(StockId, F64)>()
   spec moves = @moves(action.pricing)
-  spec state = @first_states[stock] + action.order
+  spec state = @first_states[id] + action.order
 
   // The model's claims, for just this week.
-  prove moves.has_week(@problem, @stocks, state, @stocks[stock], action)
-  @each_outcome(stock, action, (next, chance) => outcomes.push((next, chance)))
+  prove moves.has_week(@problem, @stocks, state, @stocks[id], action)
+  @each_outcome(id, action, (next, chance) => outcomes.push((next, chance)))
 
   // What was passed on is that week's part of the tables.
   prove outcomes.size == moves.chances.size and every at, chance in moves.chances {

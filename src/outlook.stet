@@ -39,9 +39,9 @@ pub fn long_run(model: Model, actions: [Action], work: Size = max_work) -> Outlo
 
   (shares, years_averaged) = shares_of_weeks(model, actions, work)
   var outlook = Outlook { years_averaged }
-  for stock, share in shares {
-    action = actions[stock]
-    week = model.problem.forecast(model.stocks[stock], action)
+  for id, share in shares {
+    action = actions[id]
+    week = model.problem.forecast(model.stocks[id], action)
     outlook.week.profit += share * week.profit
     outlook.week.sold += share * week.sold
     outlook.week.wasted += share * week.wasted
@@ -66,7 +66,7 @@ pub fn first_year_profit(model: Model, actions: [Action]) -> F64 {
   var totals = List.filled(model.stocks.size, 0.0)
   for _ in 0..weeks_per_year {
     later = copy totals
-    for stock in reached { totals[stock] = model.worth(later, stock, actions[stock]) }
+    for id in reached { totals[id] = model.worth(later, id, actions[id]) }
   }
 
   totals[0] / F64(weeks_per_year)
@@ -83,7 +83,7 @@ fn shares_of_weeks(model: Model, actions: [Action], work: Size) -> (List<F64>, I
   var shares = List.filled(model.stocks.size, 0.0), week_later = copy shares, averages = copy shares
   shares[0] = 1.0
 
-  taken = reached.map(stock => actions[stock])
+  taken = reached.map(id => actions[id])
   work_per_round = model.outcome_count_of(taken)
   years = min(work / work_per_round / (2 * rounds_per_year), max_years)
   rounds = years * rounds_per_year
@@ -97,7 +97,7 @@ fn shares_of_weeks(model: Model, actions: [Action], work: Size) -> (List<F64>, I
     if round == next_skip and round + 1 < 2 * rounds {
       span = min(round / 2, 2 * rounds - round)
       next_skip += span
-      so_far = reached.map(stock => shares[stock])
+      so_far = reached.map(id => shares[id])
       allowed = span * work_per_round / 2
       if Drift.of(model, actions, reached, so_far, F64(round) / 16.0, allowed) is some(drift) {
         skipped = span - 1
@@ -110,30 +110,26 @@ fn shares_of_weeks(model: Model, actions: [Action], work: Size) -> (List<F64>, I
     }
 
     if round < skipped_to { continue }
-    for at, stock in reached {
+    for at, id in reached {
       invariant weighed
         <= round * work_per_round + taken[..at].sum(action => model.level_count(action.pricing))
 
-      spec weighed += model.level_count(actions[stock].pricing)
-      share = shares[stock]
+      spec weighed += model.level_count(actions[id].pricing)
+      share = shares[id]
       if share == 0.0 { continue }
-      model.each_outcome(
-        stock,
-        actions[stock],
-        (next, chance) => week_later[next] += share * chance,
-      )
+      model.each_outcome(id, actions[id], (next, chance) => week_later[next] += share * chance)
     }
 
     // She never waits for more work than the limit. This step is the rule, so don't prune it.
     prove weighed <= work
 
     var change = 0.0
-    for stock in reached {
-      step = (replace(edit week_later[stock], 0.0) - shares[stock]) / 2.0
-      shares[stock] += step
-      if shares[stock] < least_chance { shares[stock] = 0.0 }
+    for id in reached {
+      step = (replace(edit week_later[id], 0.0) - shares[id]) / 2.0
+      shares[id] += step
+      if shares[id] < least_chance { shares[id] = 0.0 }
       change += step.abs()
-      if round >= rounds { averages[stock] += shares[stock] / F64(rounds) }
+      if round >= rounds { averages[id] += shares[id] / F64(rounds) }
     }
 
     if change < settled_change { return (shares, none) }

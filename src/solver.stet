@@ -124,7 +124,7 @@ fn can_improve_safely(
 
   var improved = copy actions
   _ = improve(model, edit improved, earned)
-  highs = List.filled_by(actions.size, stock => max(earned.gains[stock], best.gains[stock]))
+  highs = List.filled_by(actions.size, id => max(earned.gains[id], best.gains[id]))
   bounds.are_close(model, highs, improved, earned.gains, allowance, passes)
 }
 
@@ -137,9 +137,9 @@ fn improve(model: Model, edit actions: [Action], earned: Lookahead) -> Bool {
   // them. A leap's weeks don't count, since it goes much further than it needs to.
   doubt = tolerance_for(model) * (1.0 + F64(earned.rounds) / 2.0)
   var is_changed = false
-  for stock, edit action in actions {
-    if model.worth(earned.values, stock, action) < best_worth(model, earned.values, stock) - doubt {
-      action = choose(model, earned.values, stock, doubt / 2.0)
+  for id, edit action in actions {
+    if model.worth(earned.values, id, action) < best_worth(model, earned.values, id) - doubt {
+      action = choose(model, earned.values, id, doubt / 2.0)
       is_changed = true
     }
   }

@@ -5,7 +5,7 @@
 
 import ./leap { Leap }
 import ./lookahead { Lookahead, settle, tolerance_for }
-import ./model { Model }
+import ./model { Model, StockId }
 import ./problem { Action, Pricing }
 
 // Changing a line can free another, but the second or third pass nearly always finds nothing.
@@ -38,10 +38,10 @@ pub fn break_ties(model: Model, edit actions: [Action], max_rounds: Int) {
     ) else return
 
     var is_changed = false
-    for stock in 0..actions.size {
-      for action in tied_actions(model, earned.values, stock, actions[stock], tolerance) {
+    for id in 0..actions.size {
+      for action in tied_actions(model, earned.values, id, actions[id], tolerance) {
         if work_left <= 0 { return }
-        if change_if_as_good(model, edit actions, stock, action, edit work_left) {
+        if change_if_as_good(model, edit actions, id, action, edit work_left) {
           is_changed = true
           break
         }
@@ -62,18 +62,17 @@ fn are_fine(ahead: Lookahead, tolerance: F64) -> Bool {
 fn tied_actions(
   model: Model,
   values: [F64],
-  stock: Size,
+  id: StockId,
   planned: Action,
   tolerance: F64,
 ) -> List<Action> {
-  proved require model.allows(stock, planned)
+  proved require model.allows(id, planned)
   claim every action in result {
-    model.allows(stock, action)
-      and model.problem.keeps_standing_order(model.stocks[stock], action.order)
+    model.allows(id, action) and model.problem.keeps_standing_order(model.stocks[id], action.order)
   }
 
-  worth = model.worth(values, stock, planned)
-  room = model.rooms[stock]
+  worth = model.worth(values, id, planned)
+  room = model.rooms[id]
   var tied = List<Action>()
   for order in model.problem.least_order(room)..=room {
     for pricing in Pricing.all {
@@ -81,7 +80,7 @@ fn tied_actions(
       if action == planned { return tied }
 
       // The solver has already spent the tolerance for ties, so these can lose next to nothing.
-      gain = model.worth(values, stock, action) - worth
+      gain = model.worth(values, id, action) - worth
       if -tolerance / 100.0 <= gain <= tolerance { tied.push(action) }
     }
   }
@@ -94,44 +93,44 @@ fn tied_actions(
 fn change_if_as_good(
   model: Model,
   edit actions: [Action],
-  stock: Size,
+  id: StockId,
   action: Action,
   edit work_left: Int,
 ) -> Bool {
-  proved require model.allows_all(actions) and model.allows(stock, action)
-  proved require model.problem.keeps_standing_order(model.stocks[stock], action.order)
+  proved require model.allows_all(actions) and model.allows(id, action)
+  proved require model.problem.keeps_standing_order(model.stocks[id], action.order)
   claim model.allows_all(actions)
 
-  planned = replace(edit actions[stock], action)
-  later = model.reached(actions, model.outcomes(stock, action).map(((next, _)) => next))
+  planned = replace(edit actions[id], action)
+  later = model.reached(actions, model.outcomes(id, action).map(((next, _)) => next))
   work_left -= later.size * model.level_count(action.pricing)
-  if not later.has(stock) { return true }
+  if not later.has(id) { return true }
 
-  changed = earnings(model, actions, stock, edit work_left)
-  actions[stock] = planned
+  changed = earnings(model, actions, id, edit work_left)
+  actions[id] = planned
   after = changed else return false
-  before = earnings(model, actions, stock, edit work_left) else return false
+  before = earnings(model, actions, id, edit work_left) else return false
   if after < before - tolerance_for(model) { return false }
 
-  actions[stock] = action
+  actions[id] = action
   true
 }
 
 // Returns all that the actions earn from this stock over the leaps, or none if it's too much work.
-fn earnings(model: Model, actions: [Action], start: Size, edit work_left: Int) -> F64? {
+fn earnings(model: Model, actions: [Action], start: StockId, edit work_left: Int) -> F64? {
   proved require model.allows_all(actions) and start < actions.size
 
   // One line mustn't use up the work for all the others.
   allowed = work_left / 8
-  stocks = model.reached(actions, [start])
-  leap = Leap.of(model, actions, stocks, weeks_per_leap, allowed) else {
+  ids = model.reached(actions, [start])
+  leap = Leap.of(model, actions, ids, weeks_per_leap, allowed) else {
     work_left -= allowed
     return none
   }
 
   // Taking the leaps is about as much work as making one.
   work_left -= 2 * leap.work
-  var weekly = stocks.map(stock => model.profit(stock, actions[stock])), earned = 0.0
+  var weekly = ids.map(id => model.profit(id, actions[id])), earned = 0.0
   for _ in 0..leaps {
     totals = leap.totals(weekly)
     earned += totals[0]
