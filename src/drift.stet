@@ -17,19 +17,19 @@ const max_rest = 1e-13
 pub type Drift { parts: List<List<F64>>, rounds_per_leap: F64 }
 
 // `shares` has one for each of the stocks. Returns none if they change too quickly for leaps of
-// this many rounds, or if it would take much more than this work.
+// this many rounds, or if it would take much more work than the budget.
 pub fn Drift.of(
   model: Model,
   actions: [Action],
   ids: [StockId],
   take shares: List<F64>,
   rounds_per_leap: F64,
-  max_work: Int,
+  budget: Int,
 ) -> Drift? {
   proved require model.allows_all(actions) and every id in ids { id < actions.size }
 
   // A round is half a week. Taking the leaps is about as much work as making one.
-  leap = try Leap.of(model, actions, ids, rounds_per_leap / 2.0, max_work / 2)
+  leap = try Leap.of(model, actions, ids, rounds_per_leap / 2.0, budget / 2)
   var parts = List<List<F64>>(), rest = shares
   for _ in 0..max_parts {
     part = leap.endings(rest)

@@ -39,14 +39,9 @@ pub type Leap {
 }
 
 // It covers just these stocks, which have to include all that they lead to. Returns none if it
-// would take too much work or memory, as it does where demand shuffles thousands of stocks well.
-pub fn Leap.of(
-  model: Model,
-  actions: [Action],
-  ids: [StockId],
-  weeks: F64,
-  max_work: Int,
-) -> Leap? {
+// would take more work than the budget, or too much memory, as it does where demand shuffles
+// thousands of stocks well.
+pub fn Leap.of(model: Model, actions: [Action], ids: [StockId], weeks: F64, budget: Int) -> Leap? {
   proved require model.allows_all(actions) and every id in ids { id < actions.size }
   claim terminates
 
@@ -65,16 +60,16 @@ pub fn Leap.of(
       leap.link(row, row_of[next] else panic("the stocks lead only to each other"), chance)
     })
 
-    if leap.is_too_large(max_work) { return none }
+    if leap.is_too_large(budget) { return none }
   }
 
-  if leap.eliminate_all(max_work) { leap } else { none }
+  if leap.eliminate_all(budget) { leap } else { none }
 }
 
-fn Leap.is_too_large(self, max_work: Int) -> Bool { @work > max_work or @links > max_links }
+fn Leap.is_too_large(self, budget: Int) -> Bool { @work > budget or @links > max_links }
 
 // Takes the cheapest rows first, which keeps the links few. Returns false if it grew too large.
-fn Leap.eliminate_all(edit self, max_work: Int) -> Bool {
+fn Leap.eliminate_all(edit self, budget: Int) -> Bool {
   var left = List.filled_by(@rows.size, row => Size(row))
 
   // Each pass takes at least one row.
@@ -84,7 +79,7 @@ fn Leap.eliminate_all(edit self, max_work: Int) -> Bool {
     cheap = @cost(left[left.size / 16])
     for row in left {
       if @cost(row) <= cheap { @eliminate(row) }
-      if @is_too_large(max_work) { return false }
+      if @is_too_large(budget) { return false }
     }
 
     left.retain(row => @is_left(row))

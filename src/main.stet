@@ -126,9 +126,9 @@ fn whole_card(model: Model, policy: Policy, has_every_stock: Bool) -> Text {
   card.text(model, policy, shown, outlook.long_run(model, policy.actions))
 }
 
-fn main() -> u8 { run(solver.max_work) }
+fn main() -> u8 { run(solver.max_solving_work) }
 
-fn run(max_work: Size) -> u8 {
+fn run(solving_work: Size) -> u8 {
   options = cli.read<Options>("cheese-card") catch e { return cli.report(e) }
   wanted = options.stock_to_look_up() catch e {
     return cli.report(cli.invalid("cheese-card", system.unquoted_line(e.message)))
@@ -141,7 +141,7 @@ fn run(max_work: Size) -> u8 {
     }
   }
 
-  policy = solver.solve(model, max_work) catch e { return give_up(e) }
+  policy = solver.solve(model, solving_work) catch e { return give_up(e) }
   text = if wanted is some(stock) {
     card.line_for(model, policy.actions, stock)
   } else {

@@ -23,7 +23,7 @@ const first_skip = 512
 
 // The most outcomes that the rounds may weigh, which takes a minute or two. Trying to skip them can
 // add half as much again.
-const max_work = 60_000_000_000
+const max_averaging_work = 60_000_000_000
 
 pub data Outlook {
   week: Forecast = Forecast {},  // The average week.
@@ -33,7 +33,7 @@ pub data Outlook {
   years_averaged: Int?,          // This is none if the averages settled.
 }
 
-pub fn long_run(model: Model, actions: [Action], work: Size = max_work) -> Outlook {
+pub fn long_run(model: Model, actions: [Action], work: Size = max_averaging_work) -> Outlook {
   proved require model.allows_all(actions)
   claim terminates
 

@@ -1,4 +1,9 @@
-// Finds the actions with the highest long-run profit per week, by relative value iteration.
+// Finds the actions with the highest long-run profit per week, in three steps.
+//
+// 1. It values the stocks until the best profit settles. That takes rounds of relative value
+//    iteration and, where those stall, leaps of policy iteration.
+// 2. It reviews the actions that those values suggest, so that no gain is put off forever.
+// 3. It gives each tie to the action that she'd prefer.
 
 import ./bounds
 import ./lookahead { Lookahead, best_worth, choose, choose_all, settle, tolerance_for }
@@ -8,7 +13,7 @@ import ./ties { break_ties }
 
 // Work is counted in outcomes weighed, which is `Model.outcome_count` for each round. This much
 // takes several minutes.
-pub const max_work = 200_000_000_000
+pub const max_solving_work = 200_000_000_000
 
 // A review may always take this much work.
 const review_work = 1_000_000_000
@@ -24,7 +29,7 @@ pub data Policy {
 pub data Unsettled { rounds: Int }
 
 // It fails rather than give a policy that isn't known to be the best.
-pub fn solve(model: Model, work: Size = max_work) -> Policy {
+pub fn solve(model: Model, work: Size = max_solving_work) -> Policy {
   claim terminates
   claim if succeeds {
     result.actions.size == model.stocks.size and every at, stock in model.stocks {

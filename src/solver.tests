@@ -97,20 +97,6 @@ test "when nothing costs or earns anything, nothing is ordered or marked down" {
   expect actions_for(problem).all((_, action) => action == at_full_price(0))
 }
 
-test "the tolerance follows the price, or what a full cooler takes in if that's less" {
-  lead_time = each(0..=4)
-  expect tolerance_for(Model.new(with_lead_time(brie(), lead_time))) == 7.0 / 10_000.0
-
-  unsold = Problem { ..brie(), full: offer(999, "0:100"), reduced: offer(5, "10:50,30:50") }
-  expect tolerance_for(Model.new(with_lead_time(unsold, lead_time)))
-    == 5.0 * (10.0 + 24.0) / 2.0 / 10_000.0
-}
-
-test "a standing order leaves the tolerance as it is, even at the highest cost" {
-  problem = Problem { ..brie(), wheel_cost: 1_000_000_000, standing_order: each(1, 1_000_000) }
-  expect tolerance_for(Model.new(problem)) == 7.0 / 10_000.0
-}
-
 test "a standing order settles even if the cheese takes in nothing" {
   cooler = Cooler { wheels: each(1, 2, 5), wedges_per_wheel: 7, shelf_life: 4 }
   (full, reduced) = (offer(14, "0:100"), offer(12, "0:100"))

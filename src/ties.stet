@@ -12,7 +12,7 @@ import ./problem { Action, Pricing }
 const max_passes = 20
 
 // The most outcomes to weigh in following changed lines, which takes a few seconds.
-const max_work = 3_000_000_000
+const max_tie_breaking_work = 3_000_000_000
 
 // If the gains never all meet, the values look this far ahead.
 const max_weeks = 10_000_000.0
@@ -27,7 +27,7 @@ pub fn break_ties(model: Model, edit actions: [Action], max_rounds: Int) {
   claim model.allows_all(actions)
 
   tolerance = tolerance_for(model)
-  var work_left = max_work
+  var work_left = max_tie_breaking_work
   for _ in 0..max_passes {
     earned = settle(
       model,
