@@ -5,7 +5,7 @@
 // But the profit from a stock depends only on the gains of the stocks that it can lead to.
 
 import ./model { Model, StockId }
-import ./problem { Action, Pricing }
+import ./problem { Action }
 
 // Whether it can show that from every stock, the actions earn within the allowance of the best
 // plan. `best_gains` are from a round in which no action gains more, and `own_gains` from one in
@@ -79,12 +79,6 @@ fn highest_rise(model: Model, levels: [F64], id: StockId) -> F64 {
   proved require id < model.stocks.size
 
   var highest = -F64.infinity()
-  room = model.rooms[id]
-  for order in model.problem.least_order(room)..=room {
-    for pricing in Pricing.all {
-      highest = max(highest, rise(model, levels, id, Action { order, pricing }))
-    }
-  }
-
+  model.each_action(id, action => highest = max(highest, rise(model, levels, id, action)))
   highest
 }

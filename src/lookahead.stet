@@ -173,13 +173,7 @@ pub fn best_worth(model: Model, values: [F64], id: StockId) -> F64 {
   proved require id < model.stocks.size
 
   var best = -F64.infinity()
-  room = model.rooms[id]
-  for order in model.problem.least_order(room)..=room {
-    for pricing in Pricing.all {
-      best = max(best, model.worth(values, id, Action { order, pricing }))
-    }
-  }
-
+  model.each_action(id, action => best = max(best, model.worth(values, id, action)))
   best
 }
 
@@ -187,23 +181,20 @@ pub fn choose_all(model: Model, values: [F64], margin: F64) -> List<Action> {
   List.filled_by(model.stocks.size, id => choose(model, values, id, margin))
 }
 
-// Among actions within the margin of the best, it takes the smallest order, and then the full
-// price.
+// Among actions within the margin of the best, it takes the one that she'd prefer.
 pub fn choose(model: Model, values: [F64], id: StockId, margin: F64) -> Action {
   proved require id < model.stocks.size
   claim model.problem.cooler.has_room(model.stocks[id], result.order)
   claim model.problem.keeps_standing_order(model.stocks[id], result.order)
 
   good_enough = best_worth(model, values, id) - margin
-  room = model.rooms[id]
-  for order in model.problem.least_order(room)..=room {
-    for pricing in Pricing.all {
-      action = Action { order, pricing }
-      if model.worth(values, id, action) >= good_enough { return action }
-    }
-  }
+  var chosen: Action? = none
+  model.each_action(id, action => {
+    if chosen is some(other) and other.is_preferred_to(action) { return }
+    if model.worth(values, id, action) >= good_enough { chosen = action }
+  })
 
-  panic("the best action is good enough")
+  chosen else panic("the best action is good enough")
 }
 
 // Weekly profits this close count as the same. The rounds that it takes to tell two nearly equal

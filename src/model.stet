@@ -241,6 +241,17 @@ pub spec fn Model.allows_all(self, actions: [Action]) -> Bool {
   }
 }
 
+// Passes on each action that she may take: any order that fits and keeps to the standing order, at
+// either price.
+pub fn Model.each_action(self, id: StockId, visit: fn(Action)) {
+  proved require id < @stocks.size
+
+  room = @rooms[id]
+  for order in @problem.least_order(room)..=room {
+    for pricing in Pricing.all { visit(Action { order, pricing }) }
+  }
+}
+
 // Returns the average profit of the week in which this action is taken.
 pub fn Model.profit(self, id: StockId, action: Action) -> F64 {
   proved require @allows(id, action)

@@ -1,5 +1,5 @@
 import ./plain { Stall }
-import ./samples { brie, offer, ordered_ahead, with_lead_time }
+import ./samples { brie, offer, on_standing_order, ordered_ahead, with_lead_time }
 
 fn outcomes(model: Model, stock: Stock, action: Action) -> List<(Stock, F64)> {
   at = model.stocks.find(stock) else panic("the cooler can hold it")
@@ -31,6 +31,24 @@ test "with a lead time, the stocks, orders and weeks are those of the plain mode
         action = Action { order, pricing }
         weeks = stall.outcomes_of(at, action) else panic("the order doesn't fit")
         expect outcomes(model, stock, action) == weeks.map(week => (stocks[week.next], week.chance))
+      }
+    }
+  }
+}
+
+test "a stock's actions are those that the plain model allows, once each" (seed: u32) {
+  model = Model.new(on_standing_order(seed))
+  stall = Stall.new(model.problem, has_surprises: true)
+  for at, stock in stall.stocks() {
+    id = model.stocks.find(stock) else panic("the cooler can hold it")
+    var actions = List<Action>()
+    model.each_action(id, action => actions.push(action))
+
+    for order in 0..=model.problem.cooler.wheels + 1 {
+      for pricing in Pricing.all {
+        action = Action { order, pricing }
+        is_allowed = stall.outcomes_of(at, action) is not none
+        expect actions.count(listed => listed == action) == Int(is_allowed)
       }
     }
   }

@@ -35,6 +35,12 @@ pub type Pricing = full | reduced
 // One week's decision: how many wheels to order, and the price of every wedge.
 pub data Action { order: Size, pricing: Pricing }
 
+// Where two actions earn the same, she'd rather have the smaller order, and then the full price.
+pub fn Action.is_preferred_to(self, other: Action) -> Bool {
+  if @order != other.order { return @order < other.order }
+  @pricing is :full and other.pricing is :reduced
+}
+
 pub fn Problem.offer(self, pricing: Pricing) -> read Offer {
   match pricing {
     :full => @full

@@ -19,3 +19,15 @@ test "an empty cooler earns nothing, and turns everyone away" {
   forecast = brie().forecast([0], Action { order: 0, pricing: each(Pricing.all) })
   expect forecast == Forecast { sellout: 1.0 }
 }
+
+test "she prefers the smaller order, and then the full price" {
+  ranked = [
+    Action { order: 0, pricing: :full },
+    Action { order: 0, pricing: :reduced },
+    Action { order: 1, pricing: :full },
+    Action { order: 1, pricing: :reduced },
+  ]
+
+  (one, other) = (each(0..4), each(0..4))
+  expect ranked[one].is_preferred_to(ranked[other]) == (one < other)
+}

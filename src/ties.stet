@@ -6,7 +6,7 @@
 import ./leap { Leap }
 import ./lookahead { Lookahead, settle, tolerance_for }
 import ./model { Model, StockId }
-import ./problem { Action, Pricing }
+import ./problem { Action }
 
 // Changing a line can free another, but the second or third pass nearly always finds nothing.
 const max_passes = 20
@@ -72,19 +72,16 @@ fn tied_actions(
   }
 
   worth = model.worth(values, id, planned)
-  room = model.rooms[id]
   var tied = List<Action>()
-  for order in model.problem.least_order(room)..=room {
-    for pricing in Pricing.all {
-      action = Action { order, pricing }
-      if action == planned { return tied }
+  model.each_action(id, action => {
+    if not action.is_preferred_to(planned) { return }
 
-      // The solver has already spent the tolerance for ties, so these can lose next to nothing.
-      gain = model.worth(values, id, action) - worth
-      if -tolerance / 100.0 <= gain <= tolerance { tied.push(action) }
-    }
-  }
+    // The solver has already spent the tolerance for ties, so these can lose next to nothing.
+    gain = model.worth(values, id, action) - worth
+    if -tolerance / 100.0 <= gain <= tolerance { tied.push(action) }
+  })
 
+  tied.sort_with((action, other) => action.is_preferred_to(other))
   tied
 }
 
