@@ -10,6 +10,21 @@ const max_leaps = 18
 // Policy iteration nearly always ends in a few steps, but rounding could keep it going.
 const max_steps = 30
 
+// What she's taken to do each week: whatever is best by the values so far, or one given action for
+// each stock.
+pub type Plan = best | fixed([Action])
+
+pub spec fn Plan.is_allowed(self, model: Model) -> Bool {
+  if self is :fixed(actions) { model.allows_all(actions) }
+}
+
+pub fn Plan.work_per_round(self, model: Model) -> Int {
+  match self {
+    :best => model.outcome_count()
+    :fixed(actions) => model.outcome_count_of(actions)
+  }
+}
+
 pub data Lookahead {
   values: List<F64>,  // How much more each stock is worth than an empty cooler.
   gains: List<F64>,   // What one more week would add to each stock's value.
@@ -21,18 +36,18 @@ pub data Lookahead {
 
 pub fn Lookahead.gap(self) -> F64 { @highest_gain - @lowest_gain }
 
-// Values the stocks under this plan, or under the best one if it's none. After each round,
+// Values the stocks under this plan. After each round,
 // `is_settled` judges the lowest and the highest gain. In case those never meet, `is_each_settled`
 // sometimes gets a number of passes to judge the gains stock by stock. Returns none if the rounds
 // run out.
 pub fn settle(
   model: Model,
-  plan: [Action]?,
+  plan: Plan,
   max_rounds: Int,
   is_settled: fn(Lookahead) -> Bool,
   is_each_settled: fn(Lookahead, Size) -> Bool,
 ) -> Lookahead? {
-  proved require if plan is some(actions) { model.allows_all(actions) }
+  proved require plan.is_allowed(model)
 
   var start = List.filled(model.stocks.size, 0.0), steps = 0, earlier_gap = F64.infinity()
   var ahead = Lookahead { values: start, gains: start }
@@ -73,16 +88,15 @@ pub fn settle(
 // there in a few leaps, or gives up after about twice the work that the rounds have had.
 fn settle_by_leaps(
   model: Model,
-  plan: [Action]?,
+  plan: Plan,
   take ahead: Lookahead,
   is_settled: fn(Lookahead) -> Bool,
   is_each_settled: fn(Lookahead, Size) -> Bool,
 ) -> Lookahead? {
-  proved require if plan is some(actions) { model.allows_all(actions) }
+  proved require plan.is_allowed(model)
 
   passes = ahead.rounds / 4
-  work_per_round = plan.map(actions => model.outcome_count_of(actions)) else model.outcome_count()
-  var work_left = 2 * ahead.rounds * work_per_round
+  var work_left = 2 * ahead.rounds * plan.work_per_round(model)
 
   // It takes about a dozen steps to get anywhere, so a dearer one isn't worth finishing.
   work_per_step = work_left / 12
@@ -97,26 +111,26 @@ fn settle_by_leaps(
 }
 
 // Values each stock at what it earns in a leap, plus the old value of the stock where that ends.
-// With no plan, it finds the best for this by policy iteration. Returns false if the work ran out,
+// The best plan for this is found by policy iteration. Returns false if the work ran out,
 // or the values grew so large that their rounding could pass for a settled profit.
 fn Lookahead.leap(
   edit self,
   model: Model,
-  plan: [Action]?,
+  plan: Plan,
   work_per_step: Int,
   edit work_left: Int,
 ) -> Bool {
-  proved require if plan is some(actions) { model.allows_all(actions) }
+  proved require plan.is_allowed(model)
 
   (weeks, tolerance) = (3.0 * @weeks, tolerance_for(model))
   ids = model.ids()
   landing = copy @values
   @weeks += weeks
   for _ in 0..max_steps {
-    chosen: List<Action> = if plan is none { choose_all(model, @values, 0.0) } else { [] }
-    leap =
-      Leap.of(model, plan else chosen, ids, weeks, min(work_per_step, work_left)) else return false
-    work_left -= leap.work + if plan is none { 2 * model.outcome_count() } else { 0 }
+    chosen: List<Action> = if plan is :best { choose_all(model, @values, 0.0) } else { [] }
+    actions: [Action] = if plan is :fixed(given) { given } else { chosen }
+    leap = Leap.of(model, actions, ids, weeks, min(work_per_step, work_left)) else return false
+    work_left -= leap.work + if plan is :best { 2 * model.outcome_count() } else { 0 }
 
     added = leap.totals(@errors(landing, weeks))
     for id, edit value in @values { value += added[id] - added[0] }
@@ -148,15 +162,14 @@ fn stretch(rounds: Int) -> Int {
 }
 
 // Works out the gains for the values as they stand.
-fn Lookahead.take_round(edit self, model: Model, plan: [Action]?) {
-  proved require if plan is some(actions) { model.allows_all(actions) }
+fn Lookahead.take_round(edit self, model: Model, plan: Plan) {
+  proved require plan.is_allowed(model)
 
   var low = F64.infinity(), high = -F64.infinity()
   for id in 0..model.stocks.size {
-    worth = if plan is some(actions) {
-      model.worth(@values, id, actions[id])
-    } else {
-      best_worth(model, @values, id)
+    worth = match plan {
+      :best => best_worth(model, @values, id)
+      :fixed(actions) => model.worth(@values, id, actions[id])
     }
 
     gain = worth - @values[id]

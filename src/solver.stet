@@ -45,7 +45,7 @@ pub fn solve(model: Model, work: Size = max_solving_work) -> Policy {
   // actions that are best for these values.
   best = settle(
     model,
-    none,
+    :best,
     max_rounds,
     so_far => so_far.gap() <= tolerance,
     (so_far, passes) => {
@@ -75,7 +75,7 @@ fn with_ties_broken(model: Model, take actions: List<Action>, best: Lookahead) -
   allowance = 2.0 * tolerance_for(model)
   earned = settle(
     model,
-    changed,
+    :fixed(changed),
     review_rounds(model, changed, best),
     so_far => best.highest_gain - so_far.lowest_gain <= allowance,
     (so_far, passes) => bounds.are_close(
@@ -106,7 +106,7 @@ fn review(model: Model, edit actions: [Action], best: Lookahead) -> Bool {
   allowance = 2.0 * tolerance_for(model)
   earned = settle(
     model,
-    actions,
+    :fixed(actions),
     review_rounds(model, actions, best),
     so_far => max(so_far.highest_gain, best.highest_gain) - so_far.lowest_gain <= allowance,
     (so_far, passes) => can_improve_safely(model, actions, best, so_far, allowance, passes),

@@ -31,7 +31,7 @@ pub fn break_ties(model: Model, edit actions: [Action], max_rounds: Int) {
   for _ in 0..max_passes {
     earned = settle(
       model,
-      actions,
+      :fixed(actions),
       max_rounds,
       so_far => are_fine(so_far, tolerance) or so_far.rounds >= max_rounds,
       (_, _) => false,
