@@ -1,7 +1,6 @@
-// Works out what each stock is worth, by looking further and further ahead.
+// What each stock is worth, as far as the solver has looked ahead, and the actions that this
+// suggests.
 
-import ./iteration { Iteration }
-import ./leaping { leap_until }
 import ./model { Model, StockId }
 import ./problem { Action, Pricing, to_float }
 
@@ -30,43 +29,6 @@ pub data Lookahead {
 }
 
 pub fn Lookahead.gap(self) -> F64 { @highest_gain - @lowest_gain }
-
-// Values the stocks under this plan. After each round,
-// `is_settled` judges the lowest and the highest gain. In case those never meet, `is_each_settled`
-// sometimes gets a number of passes to judge the gains stock by stock. Returns none if the rounds
-// run out.
-pub fn settle(
-  model: Model,
-  plan: Plan,
-  max_rounds: Int,
-  is_settled: fn(Lookahead) -> Bool,
-  is_each_settled: fn(Lookahead, Size) -> Bool,
-) -> Lookahead? {
-  proved require plan.is_allowed(model)
-
-  var iteration = Iteration(model)
-  for _ in 0..max_rounds {
-    iteration.advance(model, plan)
-    if is_settled(iteration.ahead) { return iteration.ahead }
-    if not iteration.is_at_checkpoint() { continue }
-
-    passes = iteration.ahead.rounds / 4
-    if can_get_stuck(model) and is_each_settled(iteration.ahead, passes) { return iteration.ahead }
-    if not iteration.should_leap() { continue }
-
-    leapt = leap_until(model, plan, iteration.ahead, ahead => {
-      is_settled(ahead) or (can_get_stuck(model) and is_each_settled(ahead, passes))
-    })
-
-    if leapt is not none { return leapt }
-  }
-
-  none
-}
-
-// With no standing order she can always let the cooler empty, so every stock has the same best
-// profit. Even with one, most problems soon settle that way, and a pass costs as much as a round.
-fn can_get_stuck(model: Model) -> Bool { model.problem.standing_order > 0 }
 
 // Works out the gains for the values as they stand.
 pub fn Lookahead.take_round(edit self, model: Model, plan: Plan) {
@@ -115,6 +77,25 @@ pub fn choose(model: Model, values: [F64], id: StockId, margin: F64) -> Action {
   })
 
   chosen else panic("the best action is good enough")
+}
+
+// Replaces each action that another clearly beats, and returns whether there were any.
+pub fn improve(model: Model, edit actions: [Action], earned: Lookahead) -> Bool {
+  proved require model.allows_all(actions)
+  claim model.allows_all(actions)
+
+  // The values may be off by the tolerance for each week that the rounds cover, which is two of
+  // them. A leap's weeks don't count, since it goes much further than it needs to.
+  doubt = tolerance_for(model) * (1.0 + F64(earned.rounds) / 2.0)
+  var is_changed = false
+  for id, edit action in actions {
+    if model.worth(earned.values, id, action) < best_worth(model, earned.values, id) - doubt {
+      action = choose(model, earned.values, id, doubt / 2.0)
+      is_changed = true
+    }
+  }
+
+  is_changed
 }
 
 // Weekly profits this close count as the same. The rounds that it takes to tell two nearly equal

@@ -3,8 +3,10 @@
 // The solver's values are too rough to show every tie, and mending one line can leave another tied.
 // So this goes over the finished plan, with much finer values.
 
+import ./iteration { Iteration }
 import ./leap { Leap }
-import ./lookahead { Lookahead, settle, tolerance_for }
+import ./leaping { leap_until }
+import ./lookahead { Lookahead, tolerance_for }
 import ./model { Model, StockId }
 import ./problem { Action }
 
@@ -29,17 +31,10 @@ pub fn break_ties(model: Model, edit actions: [Action], max_rounds: Int) {
   tolerance = tolerance_for(model)
   var work_left = max_tie_breaking_work
   for _ in 0..max_passes {
-    earned = settle(
-      model,
-      :fixed(actions),
-      max_rounds,
-      so_far => are_fine(so_far, tolerance) or so_far.rounds >= max_rounds,
-      (_, _) => false,
-    ) else return
-
+    values = fine_values(model, actions, tolerance, max_rounds)
     var is_changed = false
     for id in 0..actions.size {
-      for action in tied_actions(model, earned.values, id, actions[id], tolerance) {
+      for action in tied_actions(model, values, id, actions[id], tolerance) {
         if work_left <= 0 { return }
         if change_if_as_good(model, edit actions, id, action, edit work_left) {
           is_changed = true
@@ -50,6 +45,28 @@ pub fn break_ties(model: Model, edit actions: [Action], max_rounds: Int) {
 
     if not is_changed { return }
   }
+}
+
+// Looks ahead until the values are fine. If the rounds run out first, it makes do with those that
+// it has, since the solver checks the changed plan afterward.
+fn fine_values(model: Model, actions: [Action], tolerance: F64, max_rounds: Int) -> List<F64> {
+  require max_rounds > 0
+  proved require model.allows_all(actions)
+
+  var iteration = Iteration(model)
+  for round in 1..=max_rounds {
+    iteration.advance(model, :fixed(actions))
+    if are_fine(iteration.ahead, tolerance) or round == max_rounds { break }
+    if not iteration.should_leap() { continue }
+
+    leapt = leap_until(model, :fixed(actions), copy iteration.ahead, ahead => {
+      are_fine(ahead, tolerance) or ahead.rounds >= max_rounds
+    })
+
+    if leapt is some(ahead) { return ahead.values }
+  }
+
+  iteration.ahead.values
 }
 
 // Whether looking as far again would hardly move the values.
