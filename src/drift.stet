@@ -41,8 +41,11 @@ pub fn Drift.of(
   none
 }
 
+// Returns each stock's share after this many more rounds, which is a sum of just the last one.
+pub fn Drift.shares_after(self, rounds: Size) -> List<F64> { @sum(rounds - 1, rounds) }
+
 // Adds up each stock's share after each of these rounds, of which the next is number 0.
-pub fn Drift.sum(self, first: Int, end: Int) -> List<F64> {
+pub fn Drift.sum(self, first: Size, end: Size) -> List<F64> {
   var weights = List.filled(@parts.size, 1.0), totals = List.filled(@parts.size, 0.0)
   for round in 0..end {
     var earlier = 0.0

@@ -22,7 +22,7 @@ fn skips_exactly(model: Model, actions: [Action]) -> Bool {
     if round >= 200 { sums = ids.map(id => sums[id] + shares[id]) }
   }
 
-  expect every id, share in drift.sum(499, 500) { is_near(share, shares[id], within: 1e-11) }
+  expect every id, share in drift.shares_after(500) { is_near(share, shares[id], within: 1e-11) }
   expect every id, sum in drift.sum(200, 500) { is_near(sum, sums[id], within: 300e-11) }
   true
 }

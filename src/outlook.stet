@@ -1,8 +1,7 @@
 // What a seller can expect in the long run and in her first year, if she starts with an empty
 // cooler and follows a policy.
 
-import ./drift { Drift }
-import ./leap { least_chance }
+import ./averaging { Averaging }
 import ./model { Model }
 import ./problem { Action, Forecast }
 
@@ -18,8 +17,8 @@ const weeks_per_year = 52
 // As in the solver, each round takes half a step, so that a cycle doesn't swing forever.
 const rounds_per_year = weeks_per_year * 2
 
-// Most averages settle before this round, and so are never worth skipping.
-const first_skip = 512
+// Most averages settle within this many rounds, and so are never worth skipping.
+const first_span = 512
 
 // The most outcomes that the rounds may weigh, which takes a minute or two. Trying to skip them can
 // add half as much again.
@@ -80,60 +79,37 @@ fn shares_of_weeks(model: Model, actions: [Action], work: Size) -> (List<F64>, I
 
   // In this order, a round reads the model's tables straight through.
   reached = model.reached(actions, [0]).sorted()
-  var shares = List.filled(model.stocks.size, 0.0), week_later = copy shares, averages = copy shares
-  shares[0] = 1.0
-
-  taken = reached.map(id => actions[id])
-  work_per_round = model.outcome_count_of(taken)
+  work_per_round = model.outcome_count_of(reached.map(id => actions[id]))
   years = min(work / work_per_round / (2 * rounds_per_year), max_years)
-  rounds = years * rounds_per_year
-  var next_skip = first_skip, skipped_to = 0
-  spec var weighed = 0
-  for round in 0..2 * rounds {
-    invariant weighed <= round * work_per_round
+  period = years * rounds_per_year
 
-    // Whatever still changes after this many rounds is slow, next to a leap of a sixteenth of them.
-    // The span's last round is always taken, to see whether the shares have settled.
-    if round == next_skip and round + 1 < 2 * rounds {
-      span = min(round / 2, 2 * rounds - round)
-      next_skip += span
-      so_far = reached.map(id => shares[id])
-      allowed = span * work_per_round / 2
-      if Drift.of(model, actions, reached, so_far, F64(round) / 16.0, allowed) is some(drift) {
-        skipped = span - 1
-        skipped_to = round + skipped
-        for at, share in drift.sum(skipped - 1, skipped) { shares[reached[at]] = share }
-        for at, sum in drift.sum(rounds - round, skipped) {
-          averages[reached[at]] += sum / F64(rounds)
-        }
-      }
+  var averaging = Averaging(model, period)
+  while averaging.rounds < 2 * period {
+    invariant averaging.weighed.outcomes <= averaging.rounds * work_per_round
+
+    // A span's last round is always taken, to see whether the shares have settled.
+    span = min(span_after(averaging.rounds), 2 * period - averaging.rounds)
+    end = averaging.rounds + span
+    if averaging.rounds > 0 and span > 1 {
+      averaging.try_to_skip(model, actions, reached, span - 1, budget: span * work_per_round / 2)
     }
 
-    if round < skipped_to { continue }
-    for at, id in reached {
-      invariant weighed
-        <= round * work_per_round + taken[..at].sum(action => model.level_count(action.pricing))
+    while averaging.rounds < end {
+      invariant averaging.weighed.outcomes <= averaging.rounds * work_per_round
 
-      spec weighed += model.level_count(actions[id].pricing)
-      share = shares[id]
-      if share == 0.0 { continue }
-      model.each_outcome(id, actions[id], (next, chance) => week_later[next] += share * chance)
+      change = averaging.take_round(model, actions, reached)
+
+      // She never waits for more work than the limit. This step is the rule, so don't prune it.
+      prove averaging.weighed.outcomes <= work
+
+      if change < settled_change { return (averaging.shares, none) }
     }
-
-    // She never waits for more work than the limit. This step is the rule, so don't prune it.
-    prove weighed <= work
-
-    var change = 0.0
-    for id in reached {
-      step = (replace(edit week_later[id], 0.0) - shares[id]) / 2.0
-      shares[id] += step
-      if shares[id] < least_chance { shares[id] = 0.0 }
-      change += step.abs()
-      if round >= rounds { averages[id] += shares[id] / F64(rounds) }
-    }
-
-    if change < settled_change { return (shares, none) }
   }
 
-  (averages, years)
+  (averaging.averages, years)
+}
+
+// The rounds go in spans, and each span but the first may be skipped.
+fn span_after(rounds: Int) -> Int {
+  if rounds < first_span { first_span } else { rounds / 2 }
 }
