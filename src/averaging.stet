@@ -6,6 +6,10 @@ import ./leap { least_chance }
 import ./model { Model, StockId }
 import ./problem { Action }
 
+// Tuning: a skip's leap is the rounds so far divided by this. Whatever is still changing by then is
+// slow, next to such a leap.
+const leap_divisor = 16.0
+
 // The outcomes that the rounds have weighed, for the proof of the limit on their work.
 pub spec data Tally { outcomes: Int }
 
@@ -75,9 +79,8 @@ pub fn Averaging.try_to_skip(
 ) {
   proved require model.allows_all(actions) and every id in reached { id < actions.size }
 
-  // Whatever still changes after this many rounds is slow, next to a leap of a sixteenth of them.
   so_far = reached.map(id => @shares[id])
-  drift = Drift.of(model, actions, reached, so_far, F64(@rounds) / 16.0, budget) else return
+  drift = Drift.of(model, actions, reached, so_far, F64(@rounds) / leap_divisor, budget) else return
   for at, share in drift.shares_after(skipped) { @shares[reached[at]] = share }
 
   // The skipped rounds count toward the averages, apart from any that are still warming up.

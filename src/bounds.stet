@@ -7,6 +7,9 @@
 import ./model { Model, StockId }
 import ./problem { Action }
 
+// Tuning: the allowance is split into this many steps, times the square root of the passes.
+const step_scale = 2.0
+
 // Whether it can show that from every stock, the actions earn within the allowance of the best
 // plan. `best_gains` are from a round in which no action gains more, and `own_gains` from one in
 // which these actions gain no less. It goes through the stocks at most `passes` times for each.
@@ -22,7 +25,7 @@ pub fn are_close(
 
   // A bound is rounded outward to whole steps, or a rare week could keep it creeping for ever. More
   // passes afford finer steps.
-  steps = 2.0 * F64(passes).sqrt()
+  steps = step_scale * F64(passes).sqrt()
   step = allowance / steps
 
   // No plan can expect a ceiling to rise, and no week gains more than its ceiling.

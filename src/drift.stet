@@ -5,13 +5,15 @@
 // A round moves each part only by a multiple of the later ones, so it can be taken on just the
 // parts' weights. That gives the same shares as taking it stock by stock.
 
-import ./leap { Leap }
+import ./leap { Leap, making_and_taking }
+import ./lookahead { rounds_per_week }
 import ./model { Model, StockId }
 import ./problem { Action }
 
+// Tuning: shares that need more parts than this are changing too quickly to skip.
 const max_parts = 60
 
-// The parts may leave out this much of the shares in all, which is little more than rounding.
+// Rule: the parts may leave out this much of the shares in all, which is little more than rounding.
 const max_rest = 1e-13
 
 pub type Drift { parts: List<List<F64>>, rounds_per_leap: F64 }
@@ -28,8 +30,8 @@ pub fn Drift.of(
 ) -> Drift? {
   proved require model.allows_all(actions) and every id in ids { id < actions.size }
 
-  // A round is half a week. Taking the leaps is about as much work as making one.
-  leap = try Leap.of(model, actions, ids, rounds_per_leap / 2.0, budget / 2)
+  weeks = rounds_per_leap / F64(rounds_per_week)
+  leap = try Leap.of(model, actions, ids, weeks, budget / making_and_taking)
   var parts = List<List<F64>>(), rest = shares
   for _ in 0..max_parts {
     part = leap.endings(rest)

@@ -7,7 +7,13 @@ import ./lookahead { Lookahead, Plan, choose_all, improve, tolerance_for }
 import ./model { Model }
 import ./problem { Action }
 
-// `best` is what the best profit settled at.
+// Rule: a card may lose one tolerance for settling, and one for ties.
+const tolerances_per_card = 2.0
+
+// Tuning: judging stock by stock gets one pass for this many rounds so far.
+const rounds_per_pass = 4
+
+// `best` is the lookahead that met `best_profit`.
 pub type Goal =
   | best_profit                                          // The best profit is known.
   | near_best(actions: [Action], best: read Lookahead)   // These actions earn nearly as much.
@@ -24,7 +30,7 @@ pub fn settle(model: Model, goal: Goal, max_rounds: Int) -> Lookahead? {
     if goal.is_met_overall(iteration.ahead, allowance) { return iteration.ahead }
     if not iteration.is_at_checkpoint() { continue }
 
-    passes = iteration.ahead.rounds / 4
+    passes = iteration.ahead.rounds / rounds_per_pass
     if goal.is_met_by_stock(model, iteration.ahead, allowance, passes) { return iteration.ahead }
     if not iteration.should_leap() { continue }
 
@@ -45,16 +51,16 @@ fn Goal.plan(self) -> Plan {
   }
 }
 
-// Actions are chosen with one tolerance for settling and one for ties, so they may lose both.
+// How far apart the bounds on the weekly profit may be.
 fn Goal.allowance(self, model: Model) -> F64 {
   match self {
     :best_profit => tolerance_for(model)
-    :near_best(_, _) | :improvable(_, _) => 2.0 * tolerance_for(model)
+    :near_best(_, _) | :improvable(_, _) => tolerances_per_card * tolerance_for(model)
   }
 }
 
 // A plan's long-run profit lies between its lowest and its highest gain, and so does that of the
-// actions that are best for the best plan's values. An improvement only raises its stock's gain.
+// actions that the best plan's values suggest. `improve` only raises a stock's gain.
 fn Goal.is_met_overall(self, ahead: Lookahead, allowance: F64) -> Bool {
   highest = match self {
     :best_profit => ahead.highest_gain

@@ -1,7 +1,19 @@
 // Looks ahead a round at a time, by relative value iteration, and notices when that stalls.
 
-import ./lookahead { Lookahead, Plan }
+import ./lookahead { Lookahead, Plan, rounds_per_week }
 import ./model { Model }
+
+// Tuning: most problems settle before this round, and so never pay for the dearer checks.
+const first_checkpoint = 64
+
+// Tuning: rounds are cheaper than leaps while the gap shrinks by this factor between checkpoints.
+const least_shrinkage = 4.0
+
+// Tuning: it takes only half steps until this round.
+const half_step_rounds = 200
+
+// Tuning: after that, a stretch is the rounds so far divided by this.
+const stretch_divisor = 8
 
 pub type Iteration {
   pub ahead: Lookahead,
@@ -22,17 +34,16 @@ pub fn Iteration.advance(edit self, model: Model, plan: Plan) {
   if @is_at_checkpoint() { @earlier_gap = @ahead.gap() }
   if @ahead.rounds > 0 { @step_values() }
   @ahead.take_round(model, plan)
-  @ahead.weeks += 0.5
+  @ahead.weeks += 1.0 / F64(rounds_per_week)
 }
 
 // Checks that cost more than a round wait until the rounds have doubled.
 pub fn Iteration.is_at_checkpoint(self) -> Bool {
-  @ahead.rounds >= 64 and @ahead.rounds.is_power_of_two()
+  @ahead.rounds >= first_checkpoint and @ahead.rounds.is_power_of_two()
 }
 
-// While the gap closes quickly, rounds are cheaper than leaps.
 pub fn Iteration.should_leap(self) -> Bool {
-  @is_at_checkpoint() and @ahead.gap() > @earlier_gap / 4.0
+  @is_at_checkpoint() and @ahead.gap() > @earlier_gap / least_shrinkage
 }
 
 // Full steps would swing forever when the best plan is a cycle, such as a wheel every other week.
@@ -52,5 +63,5 @@ fn Iteration.step_values(edit self) {
 // Half steps suit most problems best, but take about 2n² rounds to even out a cycle of n weeks. A
 // stretch that's as long as the cycle does that at once.
 fn stretch(rounds: Int) -> Int {
-  if rounds < 200 { 1 } else { rounds / 8 }
+  if rounds < half_step_rounds { 1 } else { rounds / stretch_divisor }
 }

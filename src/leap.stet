@@ -8,15 +8,22 @@
 import ./model { Model, StockId }
 import ./problem { Action }
 
-// Smaller chances count as none. Left to dwindle, they'd become subnormal floats, on which
+// Tuning: smaller chances count as none. Left to dwindle, they'd become subnormal floats, on which
 // arithmetic is dozens of times slower.
 pub const least_chance = 1e-30
 
-// This many take up a few hundred megabytes.
+// Tuning: this many take up a few hundred megabytes.
 const max_links = 8_000_000
 
-// Storing a row or a link takes about as long as weighing this many outcomes.
+// Tuning: storing a row or a link takes about as long as weighing this many outcomes.
 const work_to_store = 50
+
+// Tuning: a pass of elimination takes the cheapest rows, about as many as are left divided by this.
+const batch_divisor = 16
+
+// Tuning: taking a leap some dozens of times is about as much work as making it, so the two come to
+// this many times `Leap.work`.
+pub const making_and_taking = 2
 
 data Link { row: Size, chance: F64 = 0.0 }
 
@@ -76,7 +83,7 @@ fn Leap.eliminate_all(edit self, budget: Int) -> Bool {
   for _ in 0..left.size {
     if left.is_empty() { break }
     left.sort_by_int(row => @cost(row))
-    cheap = @cost(left[left.size / 16])
+    cheap = @cost(left[left.size / batch_divisor])
     for row in left {
       if @cost(row) <= cheap { @eliminate(row) }
       if @is_too_large(budget) { return false }

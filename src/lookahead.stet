@@ -4,6 +4,20 @@
 import ./model { Model, StockId }
 import ./problem { Action, Pricing, to_float }
 
+// A round takes half a step, so that a cycle doesn't swing forever. This is part of the method, and
+// can't be tuned.
+pub const rounds_per_week = 2
+
+// Rule: the tolerance is a wedge's price, or a week's takings, divided by this.
+const tolerance_divisor = 10_000.0
+
+// Rule: the tolerance is never less than this share of what a standing order costs.
+const rounding_share = 1e-14
+
+// Rule: in `improve`, a replacement may trail the best action by this share of the doubt. It has to
+// be below 1 for the replacement to be a clear gain.
+const replacement_margin = 0.5
+
 // What she's taken to do each week: whatever is best by the values so far, or one given action for
 // each stock.
 pub type Plan = best | fixed([Action])
@@ -84,13 +98,13 @@ pub fn improve(model: Model, edit actions: [Action], earned: Lookahead) -> Bool 
   proved require model.allows_all(actions)
   claim model.allows_all(actions)
 
-  // The values may be off by the tolerance for each week that the rounds cover, which is two of
-  // them. A leap's weeks don't count, since it goes much further than it needs to.
-  doubt = tolerance_for(model) * (1.0 + F64(earned.rounds) / 2.0)
+  // The values may be off by the tolerance for each week that the rounds cover. A leap's weeks
+  // don't count, since it goes much further than it needs to.
+  doubt = tolerance_for(model) * (1.0 + F64(earned.rounds) / F64(rounds_per_week))
   var is_changed = false
   for id, edit action in actions {
     if model.worth(earned.values, id, action) < best_worth(model, earned.values, id) - doubt {
-      action = choose(model, earned.values, id, doubt / 2.0)
+      action = choose(model, earned.values, id, doubt * replacement_margin)
       is_changed = true
     }
   }
@@ -116,7 +130,8 @@ pub fn tolerance_for(model: Model) -> F64 {
   // A standing order is paid for even if nothing sells. The rounding in sums of that size would
   // keep the profit from ever settling any closer than this.
   wheels = problem.least_order(problem.cooler.wheels) * problem.cooler.shelf_life
-  rounding = F64(wheels) * to_float(problem.wheel_cost) * 1e-14
+  rounding = F64(wheels) * to_float(problem.wheel_cost) * rounding_share
 
-  max(min(to_float(max(problem.full.price, problem.reduced.price)), takings) / 10_000.0, rounding)
+  price = to_float(max(problem.full.price, problem.reduced.price))
+  max(min(price, takings) / tolerance_divisor, rounding)
 }

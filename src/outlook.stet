@@ -2,26 +2,28 @@
 // cooler and follows a policy.
 
 import ./averaging { Averaging }
+import ./lookahead { rounds_per_week }
 import ./model { Model }
 import ./problem { Action, Forecast }
 
-// The shares have settled when a round changes them by less than this in all.
+// Rule: the shares have settled when a round changes them by less than this in all.
 const settled_change = 1e-11
 
-// Round demand levels can leave the averages drifting for millions of years, waiting for a freak
-// run of bad weeks. Such a policy is judged by up to this many years, after as many to warm up.
+// Rule: averages that don't settle are taken over up to this many years, after as many to warm up.
+// Round demand levels can leave them drifting for millions, waiting for a freak run of bad weeks.
 const max_years = 1000
 
 const weeks_per_year = 52
+const rounds_per_year = weeks_per_year * rounds_per_week
 
-// As in the solver, each round takes half a step, so that a cycle doesn't swing forever.
-const rounds_per_year = weeks_per_year * 2
-
-// Most averages settle within this many rounds, and so are never worth skipping.
+// Tuning: most averages settle within this many rounds, and so are never worth skipping.
 const first_span = 512
 
-// The most outcomes that the rounds may weigh, which takes a minute or two. Trying to skip them can
-// add half as much again.
+// Tuning: trying to skip a span may take the work of its rounds divided by this.
+const skip_work_divisor = 2
+
+// Rule: the most outcomes that the rounds may weigh, which takes a minute or two. Trying to skip
+// them comes on top.
 const max_averaging_work = 60_000_000_000
 
 pub data Outlook {
@@ -91,7 +93,8 @@ fn shares_of_weeks(model: Model, actions: [Action], work: Size) -> (List<F64>, I
     span = min(span_after(averaging.rounds), 2 * period - averaging.rounds)
     end = averaging.rounds + span
     if averaging.rounds > 0 and span > 1 {
-      averaging.try_to_skip(model, actions, reached, span - 1, budget: span * work_per_round / 2)
+      budget = span * work_per_round / skip_work_divisor
+      averaging.try_to_skip(model, actions, reached, span - 1, budget)
     }
 
     while averaging.rounds < end {

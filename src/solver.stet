@@ -4,6 +4,11 @@
 //    iteration and, where those stall, leaps of policy iteration.
 // 2. It reviews the actions that those values suggest, so that no gain is put off forever.
 // 3. It gives each tie to the action that she'd prefer.
+//
+// The constants that steer the solver and the averages are each marked as one of two kinds:
+// - Rule: README.md or NOTES.md gives its value, or a rule there needs it.
+// - Tuning: it was chosen for speed, and no rule depends on its value. Changing it can still change
+//   the count of rounds, what fits in a limit on work, or which of two almost equal actions wins.
 
 import ./goal { settle }
 import ./lookahead { Lookahead, choose_all, improve, tolerance_for }
@@ -11,14 +16,18 @@ import ./model { Model }
 import ./problem { Action }
 import ./ties { break_ties }
 
-// Work is counted in outcomes weighed, which is `Model.outcome_count` for each round. This much
-// takes several minutes.
+// Rule: when to give up. Work is counted in outcomes weighed, which is `Model.outcome_count` for
+// each round. This much takes several minutes.
 pub const max_solving_work = 200_000_000_000
 
-// A review may always take this much work.
-const review_work = 1_000_000_000
+// Rule: a review gets this much work, or these multiples of the rounds and of the work that the
+// profit took, whichever is most. It can then afford the same leaps.
+const least_review_work = 1_000_000_000
+const review_rounds_ratio = 4
+const review_work_ratio = 2
 
-// Nearly every problem needs only a few, and the long-run profit is the best after any number.
+// Rule: the most reviews. Nearly every problem needs only a few, and the long-run profit is the
+// best after any number.
 const max_reviews = 20
 
 pub data Policy {
@@ -77,9 +86,8 @@ fn with_ties_broken(model: Model, take actions: List<Action>, best: Lookahead) -
   if earned is none { actions } else { changed }
 }
 
-// It gets four times the rounds that the profit took, and twice the work, so that it can afford the
-// same leaps.
+// How many rounds may be spent on valuing these actions.
 fn review_rounds(model: Model, actions: [Action], best: Lookahead) -> Int {
-  work = max(review_work, 2 * best.rounds * model.outcome_count())
-  max(4 * best.rounds, work / model.outcome_count_of(actions))
+  work = max(least_review_work, review_work_ratio * best.rounds * model.outcome_count())
+  max(review_rounds_ratio * best.rounds, work / model.outcome_count_of(actions))
 }

@@ -4,22 +4,35 @@
 // So this goes over the finished plan, with much finer values.
 
 import ./iteration { Iteration }
-import ./leap { Leap }
+import ./leap { Leap, making_and_taking }
 import ./leaping { leap_until }
 import ./lookahead { Lookahead, tolerance_for }
 import ./model { Model, StockId }
 import ./problem { Action }
 
-// Changing a line can free another, but the second or third pass nearly always finds nothing.
+// Rule: the most passes. Changing a line can free another, but the second or third pass nearly
+// always finds nothing.
 const max_passes = 20
 
-// The most outcomes to weigh in following changed lines, which takes a few seconds.
+// Rule: the most outcomes to weigh in following changed lines, which takes a few seconds.
 const max_tie_breaking_work = 3_000_000_000
 
-// If the gains never all meet, the values look this far ahead.
+// Rule: following a line may take the work that's left divided by this, so that it can't use up
+// the work for all the other ties.
+const line_work_divisor = 8
+
+// Rule: the solver has already spent the tolerance for ties, so a change that's taken once may lose
+// only the tolerance divided by this.
+const tie_divisor = 100.0
+
+// Rule: values are fine to within the tolerance divided by this. It has to be well above
+// `tie_divisor`, or their error would hide ties.
+const fine_divisor = 1000.0
+
+// Rule: if the gains never all meet, the values count as fine once they look this far ahead.
 const max_weeks = 10_000_000.0
 
-// A changed line is followed for this many leaps, of a thousand years each.
+// Rule: a changed line is followed for this many leaps, of a thousand years each.
 const leaps = 16
 const weeks_per_leap = 52_000.0
 
@@ -71,7 +84,7 @@ fn fine_values(model: Model, actions: [Action], tolerance: F64, max_rounds: Int)
 
 // Whether looking as far again would hardly move the values.
 fn are_fine(ahead: Lookahead, tolerance: F64) -> Bool {
-  ahead.gap() * ahead.weeks <= tolerance / 1000.0 or ahead.weeks >= max_weeks
+  ahead.gap() * ahead.weeks <= tolerance / fine_divisor or ahead.weeks >= max_weeks
 }
 
 // Lists the actions that she'd prefer to the planned one, and that earn the same if they're taken
@@ -93,9 +106,8 @@ fn tied_actions(
   model.each_action(id, action => {
     if not action.is_preferred_to(planned) { return }
 
-    // The solver has already spent the tolerance for ties, so these can lose next to nothing.
     gain = model.worth(values, id, action) - worth
-    if -tolerance / 100.0 <= gain <= tolerance { tied.push(action) }
+    if -tolerance / tie_divisor <= gain <= tolerance { tied.push(action) }
   })
 
   tied.sort_with((action, other) => action.is_preferred_to(other))
@@ -134,16 +146,14 @@ fn change_if_as_good(
 fn earnings(model: Model, actions: [Action], start: StockId, edit work_left: Int) -> F64? {
   proved require model.allows_all(actions) and start < actions.size
 
-  // One line mustn't use up the work for all the others.
-  allowed = work_left / 8
+  allowed = work_left / line_work_divisor
   ids = model.reached(actions, [start])
   leap = Leap.of(model, actions, ids, weeks_per_leap, allowed) else {
     work_left -= allowed
     return none
   }
 
-  // Taking the leaps is about as much work as making one.
-  work_left -= 2 * leap.work
+  work_left -= making_and_taking * leap.work
   var weekly = ids.map(id => model.profit(id, actions[id])), earned = 0.0
   for _ in 0..leaps {
     totals = leap.totals(weekly)
