@@ -8,8 +8,8 @@
 import ./model { Model, StockId }
 import ./problem { Action }
 
-// Tuning: smaller chances count as none. Left to dwindle, they'd become subnormal floats, on which
-// arithmetic is dozens of times slower.
+// Rule: smaller chances count as none. Left to dwindle, they'd become subnormal floats, on which
+// arithmetic is dozens of times slower. This has to be far too small to show in any figure.
 pub const least_chance = 1e-30
 
 // Tuning: this many take up a few hundred megabytes.

@@ -146,6 +146,8 @@ proof fn a_week_later(cooler: Cooler, stock: Stock, order: Size, next: Stock, we
   } else {
     load_in_parts(cooler, stock, weeks)
     prove wheels <= stock[max(weeks + 1 - life, 0)..weeks].sum() + order
+
+    // The same bound in wedges, which is how a load is counted.
     prove wheels * size <= stock[max(weeks + 1 - life, 0)..weeks].sum() * size + order * size
   }
 }
